@@ -1,0 +1,123 @@
+// A fault tree's logic, and what it means for a cause to occur. This module knows nothing of the
+// server or the database.
+import graph
+import json { Json }
+import sql { Row }
+
+// A cause is a basic fault, or a branch that joins other causes.
+pub type Kind = fault | all_of | any_of
+pub Kind is Json
+pub Kind is Row
+
+// A cause as an engineer draws it. Its code is its identity, and `inputs` holds other causes'
+// codes.
+pub data Definition { code: Text, kind: Kind, inputs: List<Text> }
+
+// The same, with its inputs as positions in a Logic.
+pub data Cause { code: Text, kind: Kind, inputs: List<Int> }
+
+// The causes of one tree. The last is its unwanted event.
+pub type Logic { pub readonly causes: List<Cause> }
+  claim @causes.size > 0
+
+  // Each cause comes after its inputs, so none is its own cause.
+  claim every at in 0..@causes.size {
+    every input in @causes[at].inputs { 0 <= input < at }
+  }
+
+  // A cause has one position, however many branches reach it.
+  claim every at in 0..@causes.size {
+    every earlier in 0..at { @causes[earlier].code != @causes[at].code }
+  }
+
+pub fn Logic.event(self) -> Int { @causes.size - 1 }
+
+// Whether the cause at `at` occurs when the faults at `first` and `second` happen, and no others.
+// For a single fault, the two are the same.
+pub spec fn occurs(causes: [Cause], at: Int, first: Int, second: Int) -> Bool {
+  if not (0 <= at < causes.size) { return false }
+  match causes[at].kind {
+    :fault => at == first or at == second
+    :all_of => every input in causes[at].inputs {
+      0 <= input < at and occurs(causes, input, first, second)
+    }
+    :any_of => any input in causes[at].inputs {
+      0 <= input < at and occurs(causes, input, first, second)
+    }
+  }
+}
+
+spec fn is_as_drawn(causes: [Cause], cause: Cause, drawn: Definition) -> Bool {
+  cause.code == drawn.code
+    and cause.kind == drawn.kind
+    and cause.inputs.size == drawn.inputs.size
+    and every i in 0..drawn.inputs.size {
+      0 <= cause.inputs[i] < causes.size and causes[cause.inputs[i]].code == drawn.inputs[i]
+    }
+}
+
+// Replaces each input's code by its position. Returns none if there are no definitions, a code is
+// defined twice, or an input isn't defined before it's used.
+pub fn link(ordered: [Definition]) -> Logic? {
+  claim if result is some(logic) {
+    logic.causes.size == ordered.size
+      and every at in 0..ordered.size { is_as_drawn(logic.causes, logic.causes[at], ordered[at]) }
+  }
+
+  if ordered.is_empty() { return none }
+  var causes = List<Cause>(), positions = Map<Text, Int>()
+  for at, drawn in ordered {
+    invariant causes.size == at
+    invariant every code, position in positions {
+      0 <= position < at and causes[position].code == code
+    }
+
+    invariant every i in 0..at { positions.get(causes[i].code) == some(i) }
+    invariant every i in 0..at {
+      every input in causes[i].inputs { 0 <= input < i }
+    }
+
+    invariant every i in 0..at { is_as_drawn(causes, causes[i], ordered[i]) }
+
+    if positions.has(drawn.code) { return none }
+    inputs = try look_up(positions, drawn.inputs)
+    causes.push(Cause { code: drawn.code, kind: drawn.kind, inputs })
+    positions[drawn.code] = at
+  }
+
+  Logic { causes }
+}
+
+fn look_up(positions: Map<Text, Int>, codes: [Text]) -> List<Int>? {
+  claim if result is some(found) {
+    found.size == codes.size
+      and every i in 0..codes.size { positions.get(codes[i]) == some(found[i]) }
+  }
+
+  var found = List<Int>()
+  for code in codes { found.push(try positions.get(code)) }
+  found
+}
+
+// Builds the logic of `event` from its definition and those of the causes below it, in any order.
+// The faults come first, in order of their codes. Returns none if a code is missing or defined
+// twice, the definitions have a cycle, or `event` isn't at their top.
+pub fn arrange(event: Str, definitions: [Definition]) -> Logic? {
+  claim if result is some(logic) { logic.causes[logic.event()].code == event }
+  claim if result is some(logic) {
+    every cause in logic.causes {
+      any drawn in definitions { is_as_drawn(logic.causes, cause, drawn) }
+    }
+  }
+
+  by_code = definitions.sorted_by(drawn => drawn.code[..])
+  indexes = Map.of_pairs(List.filled_by(by_code.size, at => (copy by_code[at].code, at)))
+  var inputs = List<List<Int>>()
+  for drawn in by_code { inputs.push(try look_up(indexes, drawn.inputs)) }
+
+  order = graph.Graph.of_lists(inputs).reverse_toposort() catch _ { return none }
+  branches = order.map(at => copy by_code[at]).filter(drawn => drawn.kind != :fault)
+  logic = try link(by_code.filter(drawn => drawn.kind == :fault) + branches)
+  if logic.causes[logic.event()].code != event { return none }
+  logic
+}
