@@ -35,6 +35,8 @@ pub fn Logic.event(self) -> Int { @causes.size - 1 }
 // Whether the cause at `at` occurs when the faults at `first` and `second` happen, and no others.
 // For a single fault, the two are the same.
 pub spec fn occurs(causes: [Cause], at: Int, first: Int, second: Int) -> Bool {
+  decreases max(at, 0)
+
   if not (0 <= at < causes.size) { return false }
   match causes[at].kind {
     :fault => at == first or at == second
@@ -45,6 +47,16 @@ pub spec fn occurs(causes: [Cause], at: Int, first: Int, second: Int) -> Bool {
       0 <= input < at and occurs(causes, input, first, second)
     }
   }
+}
+
+// So a pair only has to be tried in one order.
+pub proof fn order_is_ignored(causes: [Cause], at: Int, first: Int, second: Int) {
+  claim occurs(causes, at, first, second) == occurs(causes, at, second, first)
+  decreases max(at, 0)
+
+  prove every input in 0..at {
+    occurs(causes, input, first, second) == occurs(causes, input, second, first)
+  } by { order_is_ignored(causes, input, first, second) }
 }
 
 spec fn is_as_drawn(causes: [Cause], cause: Cause, drawn: Definition) -> Bool {
@@ -120,4 +132,26 @@ pub fn arrange(event: Str, definitions: [Definition]) -> Logic? {
   logic = try link(by_code.filter(drawn => drawn.kind == :fault) + branches)
   if logic.causes[logic.event()].code != event { return none }
   logic
+}
+
+// Says for each position whether its cause occurs when `fault` happens alone.
+pub fn Logic.effects_of(self, fault: Int) -> List<Bool> {
+  claim result.size == @causes.size
+  claim every at in 0..result.size { result[at] == occurs(@causes, at, fault, fault) }
+
+  var effects = List<Bool>()
+  for at, cause in @causes {
+    invariant effects.size == at
+    invariant every done in 0..at { effects[done] == occurs(@causes, done, fault, fault) }
+
+    does_occur = match cause.kind {
+      :fault => at == fault
+      :all_of => cause.inputs.all(input => effects[input])
+      :any_of => cause.inputs.any(input => effects[input])
+    }
+
+    effects.push(does_occur)
+  }
+
+  effects
 }

@@ -1,8 +1,4 @@
-fn fault(code: Str) -> Definition { Definition { code, kind: :fault, inputs: [] } }
-
-fn any_of(code: Str, take inputs: List<Text>) -> Definition {
-  Definition { code, kind: :any_of, inputs }
-}
+import ./drawings { any_of, fault }
 
 test "a cause that two branches reach has one position" {
   drawn = [

@@ -1,0 +1,35 @@
+// Finds backups that share a weak point. The inputs of an all-of branch back each other up, so a
+// fault that alone brings about two or more of them has taken away protection that was counted on.
+import ./logic { Logic, occurs }
+
+// An all-of branch, and those of its inputs that one fault brings about.
+pub data Defeat { branch: Int, backups: List<Int> }
+
+spec fn backups_lost(logic: Logic, branch: Int, fault: Int) -> [Int] {
+  if 0 <= branch < logic.causes.size and logic.causes[branch].kind == :all_of {
+    logic.causes[branch].inputs.filter(input => occurs(logic.causes, input, fault, fault))
+  } else {
+    []
+  }
+}
+
+// Returns the branches for which `fault` is a shared weak point.
+pub fn defeats_by(logic: Logic, fault: Int) -> List<Defeat> {
+  claim every defeat in result {
+    defeat.backups == backups_lost(logic, defeat.branch, fault) and defeat.backups.size >= 2
+  }
+
+  claim every branch in 0..logic.causes.size {
+    if backups_lost(logic, branch, fault).size >= 2 { result.any(each => each.branch == branch) }
+  }
+
+  effects = logic.effects_of(fault)
+  var defeats = List<Defeat>()
+  for branch, cause in logic.causes {
+    if cause.kind != :all_of { continue }
+    backups = cause.inputs.filter(input => effects[input])
+    if backups.size >= 2 { defeats.push(Defeat { branch, backups }) }
+  }
+
+  defeats
+}
