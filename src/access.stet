@@ -37,10 +37,10 @@ pub fn sign_in(request: http.SignInRequest, admin_token: keys.Key) -> auth.SignI
   })
 }
 
-// ## Accounts
+// ## Accounts and teams
 
 pub type Accounts {}
-pub data Account is Json, Row { id: Id<Accounts>, name: Text, role: Role }
+pub data Account is Json, Row { id: Id<Accounts>, name: Text, role: Role, team_id: Int? }
 
 Accounts is tables.Unowned {
   name = "account"
@@ -53,6 +53,27 @@ pub Accounts is row_ids.Table {
   fn column() -> row_ids.Column { Accounts.whole().ids_in("id") }
 }
 
+pub fn accounts() -> sql.Rows<Account> { Accounts.readable() }
+
 pub fn accounts_for_admin(admin: Staff<Text>) -> sql.Writable<Accounts, sql.Everyone> {
   Accounts.whole().for_staff(admin)
+}
+
+pub type Teams {}
+pub data Team is Json, Row { id: Id<Teams>, name: Text }
+
+Teams is tables.Unowned {
+  name = "team"
+  Public = Team
+}
+
+pub Teams is row_ids.Table {
+  Key = Int
+  fn column() -> row_ids.Column { Teams.whole().ids_in("id") }
+}
+
+pub fn teams() -> sql.Rows<Team> { Teams.readable() }
+
+pub fn teams_for_admin(admin: Staff<Text>) -> sql.Writable<Teams, sql.Everyone> {
+  Teams.whole().for_staff(admin)
 }

@@ -21,5 +21,15 @@ pub Migrations is db.Schema {
         insert into account (name, role) values ('admin', 'admin')
         """,
     ),
+    db.step(
+      "create_team",
+      """
+        create table team (id bigserial primary key, name text not null unique);
+        alter table account
+          add column team_id bigint references team,
+          add constraint only_engineers_have_teams
+            check ((role = 'engineer') = (team_id is not null))
+        """,
+    ),
   ]
 }

@@ -1,4 +1,5 @@
 // Steps for the tests that run the real server beside an empty database.
+import json
 import keys { FakeKeys }
 import server/db { Schema }
 import server/scenarios { TestClient, as_user }
@@ -20,3 +21,22 @@ pub fn with_token(name: Str, token: Str) -> TestClient {
 }
 
 pub fn admin() -> TestClient { with_token("admin", admin_token) }
+
+pub fn new_team(name: Str) -> Int {
+  admin().post("/teams", json.object().put("name", name).finish()).int_at("id")
+}
+
+fn new_account(name: Str, body: Str) -> TestClient {
+  id = admin().post("/accounts", body).int_at("id")
+  with_token(name, admin().post("/accounts/{id}/token", "").text_at("token"))
+}
+
+// The engineer has a new team, with the same name.
+pub fn new_engineer(name: Str) -> TestClient {
+  account = json.object().put("name", name).put("role", "engineer").put("team_id", new_team(name))
+  new_account(name, account.finish())
+}
+
+pub fn new_reviewer(name: Str) -> TestClient {
+  new_account(name, json.object().put("name", name).put("role", "reviewer").finish())
+}

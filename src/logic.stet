@@ -56,7 +56,9 @@ pub proof fn order_is_ignored(causes: [Cause], at: Int, first: Int, second: Int)
 
   prove every input in 0..at {
     occurs(causes, input, first, second) == occurs(causes, input, second, first)
-  } by { order_is_ignored(causes, input, first, second) }
+  } by {
+    order_is_ignored(causes, input, first, second)
+  }
 }
 
 spec fn is_as_drawn(causes: [Cause], cause: Cause, drawn: Definition) -> Bool {
