@@ -1,13 +1,16 @@
 // Who is calling, and which rows they may reach. A statement takes each table from one of these
 // functions. Everyone who has an account reads everything, and a write needs the right role.
 
+import error
 import json { Json }
 import keys
 import sql { Row }
 import server/auth
-import server/http { Staff }
+import server/db { Tx }
+import server/http { SignedIn, Staff }
 import server/row_ids { Id }
 import server/tables
+import server/verbs
 
 // ## Callers
 
@@ -35,6 +38,25 @@ pub fn sign_in(request: http.SignInRequest, admin_token: keys.Key) -> auth.SignI
     owner = Accounts.whole().find_by_token<TokenOwner>("token_hash", hash) else return :unknown
     :found("{owner.id}", Int(owner.role))
   })
+}
+
+fn account_in_role(edit tx: Tx, caller: SignedIn<Text>, role: Role) -> Account {
+  id = caller.id.to_int() else panic("sign_in gives an account's id")
+  account = tx.find<Account>(accounts(), id) else panic("accounts are never deleted")
+  if account.role != role { fail error.forbidden() }
+  account
+}
+
+pub check Engineer { pub readonly id: Int, pub readonly team_id: Int }
+
+pub Engineer is verbs.Caller<Text> {
+  checks = ["engineer"]
+
+  fn admit(take by: SignedIn<Text>, _given: (), edit tx: Tx) -> Engineer {
+    account = account_in_role(edit tx, by, :engineer)
+    team_id = account.team_id else panic("a constraint gives each engineer a team")
+    Engineer { id: account.id.value, team_id }
+  }
 }
 
 // ## Accounts and teams
@@ -76,4 +98,32 @@ pub fn teams() -> sql.Rows<Team> { Teams.readable() }
 
 pub fn teams_for_admin(admin: Staff<Text>) -> sql.Writable<Teams, sql.Everyone> {
   Teams.whole().for_staff(admin)
+}
+
+// ## Causes
+
+pub type Causes {}
+
+Causes is tables.Shared {
+  name = "cause"
+  fixed = ["code"]
+}
+
+pub Causes is row_ids.Table {
+  fn column() -> row_ids.Column { Causes.whole().ids_in("code") }
+}
+
+pub type Revisions {}
+Revisions is tables.Shared { name = "cause_revision" }
+
+pub fn causes() -> sql.Rows<Causes> { Causes.rows().read_only() }
+
+pub fn revisions() -> sql.Rows<Revisions> { Revisions.rows().read_only() }
+
+pub fn own_causes(engineer: Engineer) -> sql.Writable<Causes, sql.Everyone> {
+  Causes.rows().restrict_to("team_id = {engineer.team_id}")
+}
+
+pub fn own_revisions(engineer: Engineer) -> sql.Writable<Revisions, sql.Everyone> {
+  Revisions.rows().restrict_to("code in (select cause.code from {own_causes(engineer)})")
 }

@@ -1,5 +1,6 @@
 // The tables, and the rules that the database itself keeps.
 import server/db
+import server/db_rules
 import server/idempotency_sql
 
 pub type Migrations {}
@@ -31,5 +32,30 @@ pub Migrations is db.Schema {
             check ((role = 'engineer') = (team_id is not null))
         """,
     ),
+    // A cause points to its current revision. Earlier ones are kept, since analyses refer to them.
+    db.step(
+      "create_cause",
+      """
+        create table cause (
+          code text collate "C" primary key,
+          team_id bigint not null references team,
+          revision bigint not null);
+        create index cause_by_team on cause (team_id, code);
+        create table cause_revision (
+          code text collate "C" not null references cause,
+          revision bigint not null,
+          title text not null,
+          kind text not null check (kind in ('fault', 'all_of', 'any_of')),
+          inputs text[] not null,
+          author_id bigint not null references account,
+          made_at timestamptz not null default now(),
+          primary key (code, revision),
+          constraint only_branches_have_inputs check ((kind = 'fault') = (cardinality(inputs) = 0)));
+        alter table cause
+          add foreign key (code, revision) references cause_revision deferrable initially deferred
+        """,
+    ),
+    db_rules.on_update("revision_is_final", "cause_revision", "false"),
+    db_rules.on_delete("revision_is_kept", "cause_revision", "false"),
   ]
 }

@@ -2,9 +2,10 @@
 import json
 import keys { FakeKeys }
 import server/db { Schema }
-import server/scenarios { TestClient, as_user }
+import server/scenarios { Reply, TestClient, as_user }
 import server/test_db
 import ./database
+import ./logic { Definition }
 import ./main
 
 const admin_token: Str = "the admin's token for tests"
@@ -39,4 +40,13 @@ pub fn new_engineer(name: Str) -> TestClient {
 
 pub fn new_reviewer(name: Str) -> TestClient {
   new_account(name, json.object().put("name", name).put("role", "reviewer").finish())
+}
+
+pub fn post_cause(engineer: TestClient, drawn: Definition) -> Reply {
+  body = json.object().put("code", drawn.code).put("title", "About {drawn.code}")
+  engineer.post("/causes", body.put("kind", drawn.kind).put("inputs", drawn.inputs).finish())
+}
+
+pub fn draw(engineer: TestClient, definitions: [Definition]) {
+  for drawn in definitions { expect post_cause(engineer, drawn).status() == 201 }
 }

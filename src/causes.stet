@@ -1,0 +1,105 @@
+// The catalog of causes, which all trees share. Each is a fault or a branch, and one team maintains
+// it. A branch may have any team's causes as its inputs.
+import error
+import json { Json }
+import sql { Row }
+import server/db { Page, Tx }
+import server/http { Created, SignedIn }
+import server/owned
+import server/row
+import server/row_ids { Id }
+import server/verbs { Verbs }
+import ./access { Causes, Engineer }
+import ./logic { Kind }
+
+pub fn add_routes(edit router: http.Router<Text>) {
+  router.read("GET /causes", list_causes)
+  router.change("POST /causes", add_cause)
+  router.read("GET /causes/:code", show_cause)
+}
+
+// There are no capitals or other separators, so that one cause isn't entered in two spellings.
+pub type Code = Text where is_code(it), "must be 1 to 64 lower-case letters, digits and hyphens"
+
+fn is_code(text: Str) -> Bool {
+  1 <= text.size <= 64 and text.bytes.all(byte => byte is 'a'..='z' | '0'..='9' | '-')
+}
+
+type Title = Text where 1 <= it.char_count() <= 500 and not it.is_blank()
+type Inputs = List<Code> where it.size <= 3000
+
+// A cause as it is now, with who last edited it, and when.
+pub data Cause is Json, Row {
+  code: Id<Causes>,
+  team_id: Int,
+  revision: Int,
+  title: Text,
+  kind: Kind,
+  inputs: List<Text>,
+  author_id: Int,
+  made_at: Moment,
+}
+
+fn current() -> sql.Rows<Cause> {
+  """
+    select code, team_id, revision, title, kind, inputs, author_id, made_at
+    from {access.causes()} join {access.revisions()} using (code, revision)
+    """
+}
+
+pub fn find(edit tx: Tx, code: Str) -> Cause? {
+  tx.one<Cause>("select * from {current().where("code = {code}")}")
+}
+
+data Filter is http.Query { team_id: Int? = none, kind: Kind? = none }
+
+fn list_causes(_: SignedIn<Text>, filter: Filter, paging: owned.Wanted<100>) -> Page<Cause> {
+  var rows = current()
+  if filter.team_id is some(team_id) { rows = rows.where("team_id = {team_id}") }
+  if filter.kind is some(kind) { rows = rows.where("kind = {kind}") }
+  db.page<Cause>(rows, "code", paging.page())
+}
+
+fn show_cause(_: SignedIn<Text>, code: Code) -> Cause {
+  error.found(db.one<Cause>("select * from {current().where("code = {code}")}"))
+}
+
+// What a revision says. The inputs are sorted, and each appears once.
+data Content { title: Text, kind: Kind, inputs: List<Text> }
+
+fn bad_inputs(take problem: error.Sentence) -> error.Error {
+  error.with_field(error.bad_request(problem), "inputs")
+}
+
+fn checked_content(edit tx: Tx, title: Str, kind: Kind, given: [Code]) -> Content {
+  if kind == :fault and not given.is_empty() { fail bad_inputs("a fault has no inputs") }
+  if kind != :fault and given.is_empty() { fail bad_inputs("a branch needs at least one input") }
+
+  known = Set.of(tx.all<Text>("select code from {access.causes()} where code = any({given})"))
+  if given.find_where(code => not known.has(code)) is some(at) {
+    fail error.with_field(error.bad_request("isn't a cause's code"), "inputs[{at}]")
+  }
+
+  Content { title, kind, inputs: known.keys().sorted() }
+}
+
+fn add_revision(edit tx: Tx, engineer: Engineer, code: Str, revision: Int, content: Content) {
+  tx.execute("""
+    insert into {access.own_revisions(engineer)} (code, revision, title, kind, inputs, author_id)
+    values ({code}, {revision}, {content.title}, {content.kind}, {content.inputs}::text[], {engineer.id})
+    """)
+}
+
+data NewCause is Json { code: Code, title: Title, kind: Kind, inputs: Inputs = [] }
+
+// Its inputs have to exist already, so a new cause can't be part of a cycle.
+fn add_cause(engineer: Engineer, edit tx: Tx, new: NewCause) -> Created<Cause> {
+  content = checked_content(edit tx, new.title, new.kind, new.inputs)
+  added = tx.execute_one<Int>("""
+    insert into {access.own_causes(engineer)} (code, team_id, revision)
+    values ({new.code}, {engineer.team_id}, 1) on conflict (code) do nothing returning revision
+    """)
+  revision = added else fail error.conflict("another cause has that code", code: "code_taken")
+  add_revision(edit tx, engineer, new.code, revision, content)
+  Created(row.required(find(edit tx, new.code)))
+}
