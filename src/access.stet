@@ -127,3 +127,5 @@ pub fn own_causes(engineer: Engineer) -> sql.Writable<Causes, sql.Everyone> {
 pub fn own_revisions(engineer: Engineer) -> sql.Writable<Revisions, sql.Everyone> {
   Revisions.rows().restrict_to("code in (select cause.code from {own_causes(engineer)})")
 }
+
+pub fn causes_for_admin(_: Staff<Text>) -> sql.Writable<Causes, sql.Everyone> { Causes.rows() }

@@ -4,18 +4,22 @@ import error
 import json { Json }
 import sql { Row }
 import server/db { Page, Tx }
-import server/http { Created, SignedIn }
+import server/http { Created, SignedIn, Staff }
 import server/owned
 import server/row
 import server/row_ids { Id }
 import server/verbs { Verbs }
 import ./access { Causes, Engineer }
+import ./accounts
 import ./logic { Kind }
 
 pub fn add_routes(edit router: http.Router<Text>) {
   router.read("GET /causes", list_causes)
   router.change("POST /causes", add_cause)
   router.read("GET /causes/:code", show_cause)
+  router.change("PUT /causes/:code", edit_cause)
+  router.query("GET /causes/:code/revisions", list_revisions)
+  router.change("PUT /causes/:code/team", hand_over)
 }
 
 // There are no capitals or other separators, so that one cause isn't entered in two spellings.
@@ -49,6 +53,20 @@ fn current() -> sql.Rows<Cause> {
 
 pub fn find(edit tx: Tx, code: Str) -> Cause? {
   tx.one<Cause>("select * from {current().where("code = {code}")}")
+}
+
+pub data Reached is Row { code: Text }
+
+// The causes in `tops`, and all that are below them. Each appears once.
+pub fn reached_from(tops: [Text]) -> sql.Rows<Reached> {
+  """
+    with recursive reached (code) as (
+      select unnest({tops}::text[]) collate "C"
+      union
+      select unnest((select inputs from {current()} cause where cause.code = reached.code))
+      from reached)
+    select code from reached
+    """
 }
 
 data Filter is http.Query { team_id: Int? = none, kind: Kind? = none }
@@ -102,4 +120,66 @@ fn add_cause(engineer: Engineer, edit tx: Tx, new: NewCause) -> Created<Cause> {
   revision = added else fail error.conflict("another cause has that code", code: "code_taken")
   add_revision(edit tx, engineer, new.code, revision, content)
   Created(row.required(find(edit tx, new.code)))
+}
+
+// `revision` is the one that the engineer was looking at.
+data Edit is Json { revision: Int, title: Title, kind: Kind, inputs: Inputs = [] }
+
+fn edit_cause(engineer: Engineer, edit tx: Tx, code: Code, new: Edit) -> Cause {
+  cause = error.found(find(edit tx, code))
+  if cause.team_id != engineer.team_id {
+    fail error.forbidden("another team maintains this cause", code: "other_team")
+  }
+
+  if cause.revision != new.revision {
+    fail error.conflict("that isn't the cause's current revision", code: "stale_revision")
+  }
+
+  content = checked_content(edit tx, new.title, new.kind, new.inputs)
+  if content == (Content { title: cause.title, kind: cause.kind, inputs: cause.inputs }) {
+    return cause
+  }
+
+  // Transactions are serializable, so two edits can't each close half of a cycle.
+  if tx.one<Text>("select code from {reached_from(content.inputs)} below where code = {code}")
+      is not none {
+    fail error.conflict("the cause would be one of its own causes", code: "cycle")
+  }
+
+  revision = cause.revision + 1
+  add_revision(edit tx, engineer, code, revision, content)
+  tx.must_change(
+    "update {access.own_causes(engineer)} set revision = {revision} where code = {code}"
+  )
+  row.required(find(edit tx, code))
+}
+
+// A cause as one edit left it.
+pub data Revision is Json, Row {
+  code: Text,
+  revision: Int,
+  title: Text,
+  kind: Kind,
+  inputs: List<Text>,
+  author_id: Int,
+  made_at: Moment,
+}
+
+fn list_revisions(
+  _: SignedIn<Text>,
+  edit tx: Tx,
+  code: Code,
+  paging: owned.Wanted<100>,
+) -> Page<Revision> {
+  _ = error.found(find(edit tx, code))
+  tx.page<Revision>(access.revisions().where("code = {code}"), "revision", paging.page())
+}
+
+// This changes no logic, so it makes no revision.
+fn hand_over(admin: Staff<Text>, edit tx: Tx, code: Code, new: accounts.NewTeamId) -> Cause {
+  accounts.check_team(edit tx, new.team_id)
+  tx.must_change(
+    "update {access.causes_for_admin(admin)} set team_id = {new.team_id} where code = {code}"
+  )
+  error.found(find(edit tx, code))
 }

@@ -1,7 +1,10 @@
 import keys
+import tasks
 import server/scenarios
 import ./drawings { all_of, any_of, brakes, fault }
-import ./helpers { admin, draw, new_engineer, new_reviewer, post_cause, test_keys, with_server }
+import ./helpers {
+  admin, draw, new_engineer, new_reviewer, post_cause, put_cause, test_keys, with_server,
+}
 
 with scenarios
 with Keys, keys.KeyChecks = test_keys()
@@ -52,5 +55,65 @@ test "a branch needs inputs that exist, and a fault has none" {
     body = `{"code":"odd","title":"Odd","kind":"fault","inputs":["power"]}`
     expect ann.post("/causes", body).text_at("field") == "inputs"
     expect ann.get("/causes").int_at("items.size") == 1
+  })
+}
+
+test "an edit makes a revision and keeps the last, unless it changes nothing" {
+  with_server(() => {
+    ann = new_engineer("ann")
+    draw(ann, brakes())
+    expect put_cause(ann, 1, any_of("main-brake", ["power", "pad-worn"])).int_at("revision") == 1
+    expect put_cause(ann, 1, all_of("main-brake", ["power", "pad-worn"])).int_at("revision") == 2
+
+    history = ann.get("/causes/main-brake/revisions")
+    expect history.text_at("items.0.kind") == "any_of"
+      and history.text_at("items.1.kind") == "all_of"
+    expect put_cause(ann, 1, fault("nothing")).status() == 404
+  })
+}
+
+test "only the team that maintains a cause edits it, until an admin hands it over" {
+  with_server(() => {
+    (ann, bo) = (new_engineer("ann"), new_engineer("bo"))
+    draw(ann, brakes())
+    expect put_cause(bo, 1, fault("main-brake")).text_at("code") == "other_team"
+    expect put_cause(new_reviewer("rita"), 1, fault("main-brake")).status() == 403
+    expect bo.put("/causes/main-brake/team", `{"team_id":2}`).status() == 403
+
+    expect admin().put("/causes/main-brake/team", `{"team_id":2}`).int_at("revision") == 1
+    expect put_cause(ann, 1, fault("main-brake")).status() == 403
+    expect put_cause(bo, 1, fault("main-brake")).status() == 200
+  })
+}
+
+test "of two edits to the same revision, only one is saved" {
+  with_server(() => {
+    ann = new_engineer("ann")
+    draw(ann, brakes())
+    inputs = ["power", "pad-worn"]
+    replies = tasks.map_index(2, i => put_cause(ann, 1, any_of("main-brake", [inputs[i]])))
+    expect replies.map(reply => reply.status()).sorted() == [200, 409]
+    expect ann.get("/causes/main-brake/revisions").int_at("items.size") == 2
+  })
+}
+
+test "a cause can't be made one of its own causes" {
+  with_server(() => {
+    ann = new_engineer("ann")
+    draw(ann, brakes())
+    for input in ["power", "main-brake", "arm-drops"] {
+      expect put_cause(ann, 1, any_of("power", [input])).text_at("code") == "cycle"
+    }
+
+    expect put_cause(ann, 1, any_of("power", ["pad-worn"])).status() == 200
+  })
+}
+
+test "two teams can't close a cycle between them at the same time" {
+  with_server(() => {
+    (engineers, codes) = ([new_engineer("ann"), new_engineer("bo")], ["left", "right"])
+    for i in 0..2 { draw(engineers[i], [fault(codes[i])]) }
+    replies = tasks.map_index(2, i => put_cause(engineers[i], 1, any_of(codes[i], [codes[1 - i]])))
+    expect replies.map(reply => reply.status()).sorted() == [200, 409]
   })
 }

@@ -50,3 +50,11 @@ pub fn post_cause(engineer: TestClient, drawn: Definition) -> Reply {
 pub fn draw(engineer: TestClient, definitions: [Definition]) {
   for drawn in definitions { expect post_cause(engineer, drawn).status() == 201 }
 }
+
+pub fn put_cause(engineer: TestClient, revision: Int, drawn: Definition) -> Reply {
+  body = json.object().put("revision", revision).put("title", "About {drawn.code}")
+  engineer.put(
+    "/causes/{drawn.code}",
+    body.put("kind", drawn.kind).put("inputs", drawn.inputs).finish(),
+  )
+}
