@@ -129,3 +129,12 @@ pub fn own_revisions(engineer: Engineer) -> sql.Writable<Revisions, sql.Everyone
 }
 
 pub fn causes_for_admin(_: Staff<Text>) -> sql.Writable<Causes, sql.Everyone> { Causes.rows() }
+
+// ## Trees
+
+pub type Trees {}
+Trees is tables.Shared { name = "tree" }
+
+pub fn trees() -> sql.Rows<Trees> { Trees.rows().read_only() }
+
+pub fn trees_for_engineer(_: Engineer) -> sql.Writable<Trees, sql.Everyone> { Trees.rows() }

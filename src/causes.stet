@@ -44,7 +44,7 @@ pub data Cause is Json, Row {
   made_at: Moment,
 }
 
-fn current() -> sql.Rows<Cause> {
+pub fn current() -> sql.Rows<Cause> {
   """
     select code, team_id, revision, title, kind, inputs, author_id, made_at
     from {access.causes()} join {access.revisions()} using (code, revision)

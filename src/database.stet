@@ -58,5 +58,9 @@ pub Migrations is db.Schema {
     db_rules.on_update("revision_is_final", "cause_revision", "false"),
     db_rules.on_delete("revision_is_kept", "cause_revision", "false"),
     db_rules.on_update("revision_never_falls", "cause", "new.revision >= old.revision"),
+    db.step(
+      "create_tree",
+      `create table tree (event text collate "C" primary key references cause)`,
+    ),
   ]
 }

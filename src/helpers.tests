@@ -58,3 +58,10 @@ pub fn put_cause(engineer: TestClient, revision: Int, drawn: Definition) -> Repl
     body.put("kind", drawn.kind).put("inputs", drawn.inputs).finish(),
   )
 }
+
+// Draws the definitions, and declares the last an unwanted event.
+pub fn draw_tree(engineer: TestClient, definitions: [Definition]) {
+  draw(engineer, definitions)
+  body = json.object().put("event", definitions[definitions.size - 1].code).finish()
+  expect engineer.post("/trees", body).status() == 201
+}

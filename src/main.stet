@@ -12,10 +12,12 @@ import ./access { Role }
 import ./accounts
 import ./causes
 import ./database
+import ./trees
 
 fn add_routes(edit router: http.Router<Text>) {
   accounts.add_routes(edit router)
   causes.add_routes(edit router)
+  trees.add_routes(edit router)
   router.health("/healthz", () => true)
 }
 
