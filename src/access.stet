@@ -40,9 +40,13 @@ pub fn sign_in(request: http.SignInRequest, admin_token: keys.Key) -> auth.SignI
   })
 }
 
+pub fn account_id(caller: SignedIn<Text>) -> Int {
+  caller.id.to_int() else panic("sign_in gives an account's id")
+}
+
 fn account_in_role(edit tx: Tx, caller: SignedIn<Text>, role: Role) -> Account {
-  id = caller.id.to_int() else panic("sign_in gives an account's id")
-  account = tx.find<Account>(accounts(), id) else panic("accounts are never deleted")
+  account =
+    tx.find<Account>(accounts(), account_id(caller)) else panic("accounts are never deleted")
   if account.role != role { fail error.forbidden() }
   account
 }
@@ -138,3 +142,31 @@ Trees is tables.Shared { name = "tree" }
 pub fn trees() -> sql.Rows<Trees> { Trees.rows().read_only() }
 
 pub fn trees_for_engineer(_: Engineer) -> sql.Writable<Trees, sql.Everyone> { Trees.rows() }
+
+// ## Analyses
+
+pub type Analyses {}
+
+Analyses is tables.Shared {
+  name = "analysis"
+  fixed = ["event", "author_id", "made_at", "single_count", "pair_count", "weak_point_count"]
+}
+
+pub Analyses is row_ids.Table {
+  Key = Int
+  fn column() -> row_ids.Column { Analyses.whole().ids_in("id") }
+}
+
+pub type Findings {}
+Findings is tables.Shared { name = "finding" }
+
+pub fn analyses() -> sql.Rows<Analyses> { Analyses.rows().read_only() }
+
+pub fn findings() -> sql.Rows<Findings> { Findings.rows().read_only() }
+
+// Anyone may run an analysis, since that decides nothing.
+pub fn new_analyses(author: SignedIn<Text>) -> sql.Writable<Analyses, sql.Everyone> {
+  Analyses.rows().restrict_to("author_id = {account_id(author)}")
+}
+
+pub fn new_findings(_: SignedIn<Text>) -> sql.Writable<Findings, sql.Everyone> { Findings.rows() }

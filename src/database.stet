@@ -62,5 +62,35 @@ pub Migrations is db.Schema {
       "create_tree",
       `create table tree (event text collate "C" primary key references cause)`,
     ),
+    // An analysis has a row for each cause of its tree, with the revision that it was made from.
+    // `partners` and `defeated_branches` hold the positions of other rows of the same analysis. Two
+    // channels of n faults make n * n pairs, which would be too many to give each a row.
+    db.step(
+      "create_analysis",
+      """
+        create table analysis (
+          id bigserial primary key,
+          event text collate "C" not null references tree,
+          author_id bigint not null references account,
+          made_at timestamptz not null default now(),
+          single_count bigint not null,
+          pair_count bigint not null,
+          weak_point_count bigint not null);
+        create index analysis_by_event on analysis (event, id);
+        create table finding (
+          analysis_id bigint not null references analysis,
+          position integer not null,
+          code text collate "C" not null,
+          revision bigint not null,
+          is_single boolean not null,
+          partners integer[] not null,
+          defeated_branches integer[] not null,
+          primary key (analysis_id, code),
+          unique (analysis_id, position),
+          foreign key (code, revision) references cause_revision)
+        """,
+    ),
+    db_rules.on_update("finding_is_final", "finding", "false"),
+    db_rules.on_delete("finding_is_kept", "finding", "false"),
   ]
 }

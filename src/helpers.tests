@@ -65,3 +65,8 @@ pub fn draw_tree(engineer: TestClient, definitions: [Definition]) {
   body = json.object().put("event", definitions[definitions.size - 1].code).finish()
   expect engineer.post("/trees", body).status() == 201
 }
+
+// Runs an analysis, and returns its path.
+pub fn analyze(client: TestClient, event: Str) -> Text {
+  "/analyses/{client.post("/trees/{event}/analyses", "").int_at("id")}"
+}

@@ -10,6 +10,7 @@ import server/db { Db, Tx }
 import server/http
 import ./access { Role }
 import ./accounts
+import ./analyses
 import ./causes
 import ./database
 import ./trees
@@ -18,6 +19,7 @@ fn add_routes(edit router: http.Router<Text>) {
   accounts.add_routes(edit router)
   causes.add_routes(edit router)
   trees.add_routes(edit router)
+  analyses.add_routes(edit router)
   router.health("/healthz", () => true)
 }
 

@@ -1,0 +1,104 @@
+// Runs an analysis: reads a tree as it is at one moment, expands it, and saves what was found.
+import error
+import sql { Row }
+import server/db { Tx }
+import server/http { SignedIn }
+import server/row
+import ./access
+import ./causes { Code }
+import ./expansion
+import ./logic { Definition, Kind, Logic }
+import ./trees
+import ./weak_points
+
+// The work grows with the square of the causes, times the links.
+const max_causes = 3000
+const max_links = 20_000
+
+// One revision of a cause.
+pub data Drawn is Row { code: Text, revision: Int, kind: Kind, inputs: List<Text> }
+
+pub fn logic_of(event: Str, drawn: [Drawn]) -> Logic {
+  definitions =
+    drawn.map(each => Definition { code: each.code, kind: each.kind, inputs: each.inputs })
+  logic.arrange(event, definitions) else panic("a stored tree is whole, and has no cycle")
+}
+
+data TreeSize is Row { cause_count: Int, link_count: Int }
+
+fn read_tree(edit tx: Tx, event: Code) -> List<Drawn> {
+  rows = trees.causes_of(edit tx, event)
+  size = row.required(tx.one<TreeSize>("""
+    select count(*) as cause_count, coalesce(sum(cardinality(inputs)), 0) as link_count
+    from {rows} cause
+    """))
+
+  if size.cause_count > max_causes or size.link_count > max_links {
+    fail error.new(
+      422,
+      "a tree can have {max_causes} causes and {max_links} links",
+      code: "tree_too_large",
+    )
+  }
+
+  tx.all<Drawn>("select code, revision, kind, inputs from {rows} cause")
+}
+
+// A row of the table `finding`, without its analysis.
+data Found is Row {
+  position: Int,
+  code: Text,
+  revision: Int,
+  is_single: Bool,
+  partners: List<Int>,
+  defeated_branches: List<Int>,
+}
+
+data NewFinding is Row { analysis_id: Int, found: Found }
+
+pub type Outcome { event: Text, found: Frozen<List<Found>> }
+
+fn find_all(event: Str, drawn: [Drawn]) -> List<Found> {
+  tree = logic_of(event, drawn)
+  revisions = Map.of(drawn, each => (copy each.code, each.revision))
+  var found = List<Found>()
+  for position, finding in take expansion.expand(tree) {
+    code = tree.causes[position].code
+    found.push(Found {
+      position,
+      code,
+      revision: revisions[code],
+      is_single: finding.is_single,
+      partners: finding.partners,
+      defeated_branches: weak_points.defeats_by(tree, position).map(defeat => defeat.branch),
+    })
+  }
+
+  found
+}
+
+// This holds no transaction while it computes. If the tree is edited meanwhile, the analysis is
+// saved with the revisions that it read, just as if the edit had come after it.
+pub fn compute(request: http.Request, event: Code) -> Outcome {
+  drawn = db.snapshot(tx => read_tree(edit tx, event))
+  Outcome { event, found: request.compute(() => Frozen.of(find_all(event, drawn))) }
+}
+
+// Returns the new analysis's id.
+pub fn save(author: SignedIn<Text>, edit tx: Tx, outcome: Outcome) -> Int {
+  single_count = outcome.found.count(each => each.is_single)
+  pair_count = outcome.found.sum(each => each.partners.size)
+  weak_point_count = outcome.found.count(each => not each.defeated_branches.is_empty())
+  id = row.required(tx.execute_one<Int>("""
+    insert into {access.new_analyses(author)}
+      (event, author_id, single_count, pair_count, weak_point_count)
+    values ({outcome.event}, {access.account_id(author)}, {single_count}, {pair_count}, {weak_point_count})
+    returning id
+    """))
+
+  _ = tx.insert_all(
+    access.new_findings(author),
+    outcome.found.map(found => NewFinding { analysis_id: id, found }),
+  )
+  id
+}
