@@ -35,6 +35,10 @@ pub fn get(edit tx: Tx, id: Int) -> Analysis {
   error.found(tx.find<Analysis>(access.analyses(), id))
 }
 
+pub fn check_exists(edit tx: Tx, id: Int) {
+  _ = error.found(tx.one<Int>("select id from {access.analyses()} where id = {id}"))
+}
+
 fn expand_tree(
   _: SignedIn<Text>,
   take _key: http.CallKey,

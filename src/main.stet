@@ -13,6 +13,7 @@ import ./accounts
 import ./analyses
 import ./causes
 import ./database
+import ./results
 import ./trees
 
 fn add_routes(edit router: http.Router<Text>) {
@@ -20,6 +21,7 @@ fn add_routes(edit router: http.Router<Text>) {
   causes.add_routes(edit router)
   trees.add_routes(edit router)
   analyses.add_routes(edit router)
+  results.add_routes(edit router)
   router.health("/healthz", () => true)
 }
 

@@ -1,0 +1,112 @@
+// Shows what an analysis found, in the words of the revisions that it was made from.
+import error
+import json { Json }
+import sql { Row }
+import server/db { Page, Tx }
+import server/http { SignedIn }
+import server/owned
+import server/verbs { Verbs }
+import ./access
+import ./analyses
+import ./causes { Code, Revision }
+import ./running { Drawn }
+import ./weak_points
+
+pub fn add_routes(edit router: http.Router<Text>) {
+  router.query("GET /analyses/:id/causes", list_causes)
+  router.query("GET /analyses/:id/singles", list_singles)
+  router.query("GET /analyses/:id/pairs", list_pairs)
+  router.query("GET /analyses/:id/weak-points", list_weak_points)
+  router.query("GET /analyses/:id/weak-points/:fault", show_weak_point)
+}
+
+type Paging = owned.Wanted<100>
+
+data Result is Row {
+  cause: Revision,
+  is_single: Bool,
+  partners: List<Int>,
+  defeated_branches: List<Int>,
+}
+
+// Fails with 404 if there's no such analysis.
+fn results_of(edit tx: Tx, id: Int) -> sql.Rows<Result> {
+  analyses.check_exists(edit tx, id)
+  """
+    select cause_revision.*, is_single, partners, defeated_branches
+    from {access.findings()} join {access.revisions()} using (code, revision)
+    where analysis_id = {id}
+    """
+}
+
+// The code at each of the analysis's positions.
+fn codes_of(edit tx: Tx, id: Int) -> List<Text> {
+  tx.all<Text>("select code from {access.findings()} where analysis_id = {id} order by position")
+}
+
+fn list_causes(_: SignedIn<Text>, edit tx: Tx, id: Int, paging: Paging) -> Page<Revision> {
+  rows = results_of(edit tx, id)
+  page = tx.page<Result>(rows, "code", paging.page())
+  Page { items: page.items.map(each => copy each.cause), next: page.next }
+}
+
+data Single is Json { fault: Text, title: Text }
+
+fn list_singles(_: SignedIn<Text>, edit tx: Tx, id: Int, paging: Paging) -> Page<Single> {
+  rows = results_of(edit tx, id).where("is_single")
+  page = tx.page<Result>(rows, "code", paging.page())
+  items = page.items.map(each => Single { fault: each.cause.code, title: each.cause.title })
+  Page { items, next: page.next }
+}
+
+// The fault makes a pair with each of its partners.
+data Pairs is Json { fault: Text, title: Text, partners: List<Text> }
+
+fn list_pairs(_: SignedIn<Text>, edit tx: Tx, id: Int, paging: Paging) -> Page<Pairs> {
+  rows = results_of(edit tx, id).where("cardinality(partners) > 0")
+  page = tx.page<Result>(rows, "code", paging.page())
+  codes = codes_of(edit tx, id)
+  items = page.items.map(each => Pairs {
+    fault: each.cause.code,
+    title: each.cause.title,
+    partners: each.partners.map(at => copy codes[at]),
+  })
+
+  Page { items, next: page.next }
+}
+
+data WeakPoint is Json { fault: Text, title: Text, is_single: Bool, branches: List<Text> }
+
+fn list_weak_points(_: SignedIn<Text>, edit tx: Tx, id: Int, paging: Paging) -> Page<WeakPoint> {
+  rows = results_of(edit tx, id).where("cardinality(defeated_branches) > 0")
+  page = tx.page<Result>(rows, "code", paging.page())
+  codes = codes_of(edit tx, id)
+  items = page.items.map(each => WeakPoint {
+    fault: each.cause.code,
+    title: each.cause.title,
+    is_single: each.is_single,
+    branches: each.defeated_branches.map(at => copy codes[at]).sorted(),
+  })
+
+  Page { items, next: page.next }
+}
+
+data Defeat is Json { branch: Text, backups: List<Text> }
+data Defeats is Json { fault: Text, branches: List<Defeat> }
+
+// The backups that each fault takes out could be far more than the tree itself, so they aren't
+// stored. They're worked out again from the analysis's revisions.
+fn show_weak_point(_: SignedIn<Text>, edit tx: Tx, id: Int, fault: Code) -> Defeats {
+  analysis = analyses.get(edit tx, id)
+  rows = results_of(edit tx, id)
+  drawn = tx.all<Drawn>("select code, revision, kind, inputs from {rows} result")
+  tree = running.logic_of(analysis.event, drawn)
+  position = error.found(tree.causes.find_where(cause => cause.code == fault))
+  branches = weak_points.defeats_by(tree, position).map(defeat => Defeat {
+    branch: tree.causes[defeat.branch].code,
+    backups: defeat.backups.map(at => copy tree.causes[at].code),
+  })
+
+  if branches.is_empty() { fail error.not_found() }
+  Defeats { fault, branches: branches.sorted_by(defeat => defeat.branch[..]) }
+}
