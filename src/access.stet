@@ -63,6 +63,17 @@ pub Engineer is verbs.Caller<Text> {
   }
 }
 
+// An account has one role for good, so nobody reviews logic that they drew.
+pub check Reviewer { pub readonly id: Int }
+
+pub Reviewer is verbs.Caller<Text> {
+  checks = ["reviewer"]
+
+  fn admit(take by: SignedIn<Text>, _given: (), edit tx: Tx) -> Reviewer {
+    Reviewer { id: account_in_role(edit tx, by, :reviewer).id.value }
+  }
+}
+
 // ## Accounts and teams
 
 pub type Accounts {}
@@ -170,3 +181,19 @@ pub fn new_analyses(author: SignedIn<Text>) -> sql.Writable<Analyses, sql.Everyo
 }
 
 pub fn new_findings(_: SignedIn<Text>) -> sql.Writable<Findings, sql.Everyone> { Findings.rows() }
+
+// ## Reviews
+
+pub type Safeguards {}
+Safeguards is tables.Shared { name = "safeguard" }
+
+pub Safeguards is row_ids.Table {
+  Key = Int
+  fn column() -> row_ids.Column { Safeguards.whole().ids_in("id") }
+}
+
+pub fn safeguards() -> sql.Rows<Safeguards> { Safeguards.rows().read_only() }
+
+pub fn safeguards_for_reviewer(_: Reviewer) -> sql.Writable<Safeguards, sql.Everyone> {
+  Safeguards.rows()
+}

@@ -92,5 +92,20 @@ pub Migrations is db.Schema {
     ),
     db_rules.on_update("finding_is_final", "finding", "false"),
     db_rules.on_delete("finding_is_kept", "finding", "false"),
+    db.step(
+      "create_safeguard",
+      """
+        create table safeguard (
+          id bigserial primary key,
+          analysis_id bigint not null,
+          fault text collate "C" not null,
+          description text not null,
+          reviewer_id bigint not null references account,
+          made_at timestamptz not null default now(),
+          foreign key (analysis_id, fault) references finding (analysis_id, code));
+        create index safeguard_by_fault on safeguard (analysis_id, fault)
+        """,
+    ),
+    db_rules.on_update("safeguard_is_final", "safeguard", "false"),
   ]
 }

@@ -70,3 +70,8 @@ pub fn draw_tree(engineer: TestClient, definitions: [Definition]) {
 pub fn analyze(client: TestClient, event: Str) -> Text {
   "/analyses/{client.post("/trees/{event}/analyses", "").int_at("id")}"
 }
+
+pub fn safeguard(reviewer: TestClient, analysis: Str, fault: Str) -> Reply {
+  body = json.object().put("fault", fault).put("description", "Guards {fault}").finish()
+  reviewer.post("{analysis}/safeguards", body)
+}

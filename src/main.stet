@@ -14,6 +14,7 @@ import ./analyses
 import ./causes
 import ./database
 import ./results
+import ./safeguards
 import ./trees
 
 fn add_routes(edit router: http.Router<Text>) {
@@ -22,6 +23,7 @@ fn add_routes(edit router: http.Router<Text>) {
   trees.add_routes(edit router)
   analyses.add_routes(edit router)
   results.add_routes(edit router)
+  safeguards.add_routes(edit router)
   router.health("/healthz", () => true)
 }
 

@@ -50,13 +50,17 @@ fn list_causes(_: SignedIn<Text>, edit tx: Tx, id: Int, paging: Paging) -> Page<
   Page { items: page.items.map(each => copy each.cause), next: page.next }
 }
 
-data Single is Json { fault: Text, title: Text }
+data Single is Json, Row { fault: Text, title: Text, is_addressed: Bool }
 
 fn list_singles(_: SignedIn<Text>, edit tx: Tx, id: Int, paging: Paging) -> Page<Single> {
-  rows = results_of(edit tx, id).where("is_single")
-  page = tx.page<Result>(rows, "code", paging.page())
-  items = page.items.map(each => Single { fault: each.cause.code, title: each.cause.title })
-  Page { items, next: page.next }
+  results = results_of(edit tx, id)
+  rows: sql.Rows<Single> = """
+    select code as fault, title, exists (
+        select 1 from {access.safeguards()}
+        where safeguard.analysis_id = {id} and safeguard.fault = result.code) as is_addressed
+    from {results} result where is_single
+    """
+  tx.page<Single>(rows, "fault", paging.page())
 }
 
 // The fault makes a pair with each of its partners.

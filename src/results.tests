@@ -11,7 +11,8 @@ test "the results expose the supply that both brakes share" {
     ann = new_engineer("ann")
     draw_tree(ann, brakes())
     path = analyze(ann, "arm-drops")
-    expect ann.get("{path}/singles").json_at("items") == `[{"fault":"power","title":"About power"}]`
+    expect ann.get("{path}/singles").json_at("items")
+      == `[{"fault":"power","title":"About power","is_addressed":false}]`
     expect ann.get("{path}/pairs").json_at("items")
       == `[{"fault":"coil-open","title":"About coil-open","partners":["pad-worn"]}]`
     expect ann.get("{path}/weak-points").json_at("items")

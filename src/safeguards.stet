@@ -1,0 +1,70 @@
+// Reviewers attach safeguards to the faults of an analysis.
+import error
+import json { Json }
+import sql { Row }
+import unicode
+import server/db { Page, Tx }
+import server/http { Created, SignedIn }
+import server/owned
+import server/row
+import server/row_ids { Id }
+import server/verbs { Verbs }
+import ./access { Reviewer, Safeguards }
+import ./analyses
+import ./causes { Code }
+
+pub fn add_routes(edit router: http.Router<Text>) {
+  router.query("GET /analyses/:id/safeguards", list_safeguards)
+  router.change("POST /analyses/:id/safeguards", attach)
+  router.change("DELETE /analyses/:id/safeguards/:safeguard_id", remove)
+}
+
+data Safeguard is Json, Row {
+  id: Id<Safeguards>,
+  fault: Text,
+  description: Text,
+  reviewer_id: Int,
+  made_at: Moment,
+}
+
+data Filter is http.Query { fault: Code? = none }
+
+fn list_safeguards(
+  _: SignedIn<Text>,
+  edit tx: Tx,
+  id: Int,
+  filter: Filter,
+  paging: owned.Wanted<100>,
+) -> Page<Safeguard> {
+  analyses.check_exists(edit tx, id)
+  var rows = access.safeguards().where("analysis_id = {id}")
+  if filter.fault is some(fault) { rows = rows.where("fault = {fault}") }
+  tx.page<Safeguard>(rows, "id", paging.page())
+}
+
+// A reviewer's own words. Spaces of any kind don't make a safeguard.
+pub type Prose = Text
+  where it.char_count() <= 4000 and not unicode.trim(it).is_empty(),
+    "must have 1 to 4000 characters, and can't be blank"
+
+data NewSafeguard is Json { fault: Code, description: Prose }
+
+fn attach(reviewer: Reviewer, edit tx: Tx, id: Int, new: NewSafeguard) -> Created<Safeguard> {
+  analyses.check_exists(edit tx, id)
+  found = tx.one<Text>("""
+    select code from {access.findings()} join {access.revisions()} using (code, revision)
+    where analysis_id = {id} and code = {new.fault} and kind = 'fault'
+    """)
+  fault = error.check_field("fault", found, "isn't a fault of this analysis")
+  Created(row.required(tx.execute_one<Safeguard>("""
+    insert into {access.safeguards_for_reviewer(reviewer)} (analysis_id, fault, description, reviewer_id)
+    values ({id}, {fault}, {new.description}, {reviewer.id}) returning *
+    """)))
+}
+
+fn remove(reviewer: Reviewer, edit tx: Tx, id: Int, safeguard_id: Int) {
+  tx.must_change("""
+    delete from {access.safeguards_for_reviewer(reviewer)}
+    where id = {safeguard_id} and analysis_id = {id}
+    """)
+}
