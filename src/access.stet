@@ -11,6 +11,7 @@ import server/http { SignedIn, Staff }
 import server/row_ids { Id }
 import server/tables
 import server/verbs
+import ./clearance { Clearance }
 
 // ## Callers
 
@@ -157,11 +158,7 @@ pub fn trees_for_engineer(_: Engineer) -> sql.Writable<Trees, sql.Everyone> { Tr
 // ## Analyses
 
 pub type Analyses {}
-
-Analyses is tables.Shared {
-  name = "analysis"
-  fixed = ["event", "author_id", "made_at", "single_count", "pair_count", "weak_point_count"]
-}
+Analyses is tables.Shared { name = "analysis" }
 
 pub Analyses is row_ids.Table {
   Key = Int
@@ -196,4 +193,17 @@ pub fn safeguards() -> sql.Rows<Safeguards> { Safeguards.rows().read_only() }
 
 pub fn safeguards_for_reviewer(_: Reviewer) -> sql.Writable<Safeguards, sql.Everyone> {
   Safeguards.rows()
+}
+
+pub type Signatures {}
+Signatures is tables.Shared { name = "signature" }
+
+pub fn signatures() -> sql.Rows<Signatures> { Signatures.rows().read_only() }
+
+// This is the only way to write a signature.
+pub fn add_signature(reviewer: Reviewer, cleared: Clearance, statement: Str) -> sql.Statement {
+  """
+    insert into {Signatures.rows()} (analysis_id, signer_id, statement)
+    values ({cleared.review.analysis_id}, {reviewer.id}, {statement})
+    """
 }

@@ -107,5 +107,39 @@ pub Migrations is db.Schema {
         """,
     ),
     db_rules.on_update("safeguard_is_final", "safeguard", "false"),
+    db.step(
+      "create_signature",
+      """
+        create table signature (
+          analysis_id bigint primary key references analysis,
+          signer_id bigint not null references account,
+          signed_at timestamptz not null default now(),
+          statement text not null)
+        """,
+    ),
+    db_rules.always(
+      "signed_singles_are_addressed",
+      "signature",
+      """
+        not exists (
+          select 1 from finding
+          where finding.analysis_id = signature.analysis_id and finding.is_single and not exists (
+            select 1 from safeguard
+            where safeguard.analysis_id = finding.analysis_id and safeguard.fault = finding.code))
+        """,
+    ),
+    db_rules.on_update("signature_is_final", "signature", "false"),
+    db_rules.on_delete("signature_is_kept", "signature", "false"),
+    db_rules.on_update("analysis_is_final", "analysis", "false"),
+    db_rules.on_insert(
+      "signed_gains_no_safeguard",
+      "safeguard",
+      "not exists (select 1 from signature where signature.analysis_id = new.analysis_id)",
+    ),
+    db_rules.on_delete(
+      "signed_loses_no_safeguard",
+      "safeguard",
+      "not exists (select 1 from signature where signature.analysis_id = old.analysis_id)",
+    ),
   ]
 }

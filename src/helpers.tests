@@ -75,3 +75,7 @@ pub fn safeguard(reviewer: TestClient, analysis: Str, fault: Str) -> Reply {
   body = json.object().put("fault", fault).put("description", "Guards {fault}").finish()
   reviewer.post("{analysis}/safeguards", body)
 }
+
+pub fn post_signature(reviewer: TestClient, analysis: Str) -> Reply {
+  reviewer.post("{analysis}/signature", `{"statement":"Reviewed"}`)
+}

@@ -15,6 +15,7 @@ import ./causes
 import ./database
 import ./results
 import ./safeguards
+import ./signatures
 import ./trees
 
 fn add_routes(edit router: http.Router<Text>) {
@@ -24,6 +25,7 @@ fn add_routes(edit router: http.Router<Text>) {
   analyses.add_routes(edit router)
   results.add_routes(edit router)
   safeguards.add_routes(edit router)
+  signatures.add_routes(edit router)
   router.health("/healthz", () => true)
 }
 

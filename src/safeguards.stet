@@ -50,7 +50,7 @@ pub type Prose = Text
 data NewSafeguard is Json { fault: Code, description: Prose }
 
 fn attach(reviewer: Reviewer, edit tx: Tx, id: Int, new: NewSafeguard) -> Created<Safeguard> {
-  analyses.check_exists(edit tx, id)
+  _ = analyses.get_open(edit tx, id)
   found = tx.one<Text>("""
     select code from {access.findings()} join {access.revisions()} using (code, revision)
     where analysis_id = {id} and code = {new.fault} and kind = 'fault'
@@ -63,6 +63,7 @@ fn attach(reviewer: Reviewer, edit tx: Tx, id: Int, new: NewSafeguard) -> Create
 }
 
 fn remove(reviewer: Reviewer, edit tx: Tx, id: Int, safeguard_id: Int) {
+  _ = analyses.get_open(edit tx, id)
   tx.must_change("""
     delete from {access.safeguards_for_reviewer(reviewer)}
     where id = {safeguard_id} and analysis_id = {id}

@@ -1,0 +1,30 @@
+// Decides whether an analysis may be signed.
+import json { Json }
+import sql { Row }
+
+// Only an open analysis can be signed, or have its safeguards changed.
+pub type Status = open | signed
+pub Status is Json
+pub Status is Row
+
+// What's stored about an analysis. `safeguarded` has the fault of each of its safeguards.
+pub data Review { analysis_id: Int, status: Status, singles: List<Text>, safeguarded: Set<Text> }
+
+// A signature can only be saved with one of these.
+pub type Clearance { pub readonly review: Review }
+  claim @review.status == :open
+  claim every fault in @review.singles { @review.safeguarded.has(fault) }
+
+pub type Verdict = cleared(Clearance) | closed(Status) | unaddressed(Int)
+
+pub fn judge(take review: Review) -> Verdict {
+  claim (result is :cleared(_))
+    == ((old review).status == :open
+      and (old review).singles.all(fault => (old review).safeguarded.has(fault)))
+  claim if result is :cleared(clearance) { identical(clearance.review, old review) }
+
+  if review.status != :open { return :closed(review.status) }
+  unaddressed = review.singles.count(fault => not review.safeguarded.has(fault))
+  if unaddressed > 0 { return :unaddressed(unaddressed) }
+  :cleared(Clearance { review })
+}

@@ -1,0 +1,76 @@
+import keys
+import tasks
+import server/scenarios
+import ./drawings { all_of, any_of, brakes, fault }
+import ./helpers {
+  admin, analyze, draw_tree, new_engineer, new_reviewer, post_signature, safeguard, test_keys,
+  with_server,
+}
+
+with scenarios
+with Keys, keys.KeyChecks = test_keys()
+
+test "an analysis is signed only once each single fault has a safeguard" {
+  with_server(() => {
+    (ann, rita) = (new_engineer("ann"), new_reviewer("rita"))
+    draw_tree(ann, [fault("a"), fault("b"), any_of("top", ["a", "b"])])
+    (path, other) = (analyze(ann, "top"), analyze(ann, "top"))
+    expect post_signature(rita, path).text_at("error") == "single faults that have no safeguard: 2"
+
+    // Two safeguards on one fault don't cover the other, and nor does one in another analysis.
+    for (analysis, code) in [(path, "a"), (path, "a"), (other, "b")] {
+      expect safeguard(rita, analysis, code).status() == 201
+    }
+
+    expect post_signature(rita, path).text_at("code") == "unaddressed_faults"
+    expect safeguard(rita, path, "b").status() == 201
+    expect [ann, admin()].all(client => post_signature(client, path).status() == 403)
+
+    signed = post_signature(rita, path)
+    expect signed.text_at("status") == "signed" and signed.int_at("signer_id") == 3
+    expect ann.get("/analyses?status=signed").int_at("items.size") == 1
+  })
+}
+
+test "a pair needs no safeguard" {
+  with_server(() => {
+    (ann, rita) = (new_engineer("ann"), new_reviewer("rita"))
+    draw_tree(ann, [fault("a"), fault("b"), all_of("top", ["a", "b"])])
+    expect post_signature(rita, analyze(ann, "top")).status() == 201
+  })
+}
+
+test "a signed analysis takes no second signature, and its safeguards are fixed" {
+  with_server(() => {
+    (ann, rita) = (new_engineer("ann"), new_reviewer("rita"))
+    draw_tree(ann, brakes())
+    path = analyze(ann, "arm-drops")
+    id = safeguard(rita, path, "power").int_at("id")
+    expect post_signature(rita, path).status() == 201
+
+    expect post_signature(rita, path).text_at("error") == "the analysis is signed"
+    expect safeguard(rita, path, "pad-worn").text_at("code") == "not_open"
+    expect rita.delete("{path}/safeguards/{id}").text_at("code") == "not_open"
+  })
+}
+
+test "if one reviewer signs as another removes the safeguard, only one succeeds" {
+  signer = each(0, 1)
+  with_server(() => {
+    (ann, rita, sam) = (new_engineer("ann"), new_reviewer("rita"), new_reviewer("sam"))
+    draw_tree(ann, [fault("fire")])
+    path = analyze(ann, "fire")
+    id = safeguard(rita, path, "fire").int_at("id")
+    statuses = tasks.map_index(2, i => {
+      if i == signer {
+        post_signature(rita, path).status()
+      } else {
+        sam.delete("{path}/safeguards/{id}").status()
+      }
+    })
+
+    expect statuses.sorted() == [201, 409] or statuses.sorted() == [204, 409]
+    is_signed = ann.get(path).text_at("status") == "signed"
+    expect is_signed == (ann.get("{path}/safeguards").int_at("items.size") == 1)
+  })
+}
