@@ -8,7 +8,7 @@ import server/owned
 import server/row_ids { Id }
 import server/verbs { Verbs }
 import ./access { Analyses }
-import ./causes { Code }
+import ./causes { Code, Revision }
 import ./clearance { Status }
 import ./running
 
@@ -19,6 +19,7 @@ pub fn add_routes(edit router: http.Router<Text>) {
 
   router.read("GET /analyses", list_analyses)
   router.query("GET /analyses/:id", show_analysis)
+  router.query("GET /analyses/:id/edits", list_edits)
 }
 
 pub data Analysis is Json, Row {
@@ -35,12 +36,39 @@ pub data Analysis is Json, Row {
   statement: Text?,
 }
 
+// The status is never stored, so an edit can't forget to reopen an analysis. An edit that adds a
+// cause to a tree, or takes one out, is a revision of a branch that was already in it.
 fn with_status() -> sql.Rows<Analysis> {
   """
     select analysis.*, signer_id, signed_at, statement,
-      case when signer_id is null then 'open' else 'signed' end as status
+      case
+        when signer_id is not null and exists (
+          select 1 from {access.analyses()} later
+            join {access.signatures()} later_signature on later_signature.analysis_id = later.id
+          where later.event = analysis.event and later.id > analysis.id) then 'superseded'
+        when exists (
+          select 1 from {access.findings()} join {access.causes()} using (code)
+          where finding.analysis_id = analysis.id and cause.revision <> finding.revision)
+          then case when signer_id is null then 'outdated' else 'reopened' end
+        when signer_id is null then 'open'
+        else 'signed'
+      end as status
     from {access.analyses()} left join {access.signatures()} on signature.analysis_id = analysis.id
     """
+}
+
+// The analyses whose tree had this cause in it.
+fn containing(code: Str) -> sql.Rows<Analysis> {
+  with_status().where(
+    "id in (select finding.analysis_id from {access.findings()} where finding.code = {code})"
+  )
+}
+
+// The ids of the analyses that an edit to this cause would reopen.
+pub fn signed_over(edit tx: Tx, code: Str) -> List<Int> {
+  tx.all<Int>(
+    "select id from {containing(code)} analysis where signer_id is not null and status = 'signed' order by id"
+  )
 }
 
 // Fails with 404 if there's none.
@@ -78,13 +106,28 @@ fn add_analysis(
   Created(get(edit tx, id))
 }
 
-data Filter is http.Query { event: Code? = none, status: Status? = none }
+data Filter is http.Query { event: Code? = none, cause: Code? = none, status: Status? = none }
 
 fn list_analyses(_: SignedIn<Text>, filter: Filter, paging: owned.Wanted<100>) -> Page<Analysis> {
-  var rows = with_status()
+  var rows = if filter.cause is some(code) { containing(code) } else { with_status() }
   if filter.event is some(event) { rows = rows.where("event = {event}") }
   if filter.status is some(status) { rows = rows.where("status = {status}") }
   db.page<Analysis>(rows, "id desc", paging.page())
 }
 
 fn show_analysis(_: SignedIn<Text>, edit tx: Tx, id: Int) -> Analysis { get(edit tx, id) }
+
+// The edits that have been made to its causes since it was run.
+fn list_edits(
+  _: SignedIn<Text>,
+  edit tx: Tx,
+  id: Int,
+  paging: owned.Wanted<100>,
+) -> Page<Revision> {
+  check_exists(edit tx, id)
+  rows: sql.Rows<Revision> = """
+    select cause_revision.* from {access.findings()} join {access.revisions()} using (code)
+    where analysis_id = {id} and cause_revision.revision > finding.revision
+    """
+  tx.page<Revision>(rows, "made_at, code, revision", paging.page())
+}

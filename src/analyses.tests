@@ -1,7 +1,11 @@
 import keys
+import tasks
 import server/scenarios
-import ./drawings { any_of, brakes, fault }
-import ./helpers { analyze, draw_tree, new_engineer, new_reviewer, test_keys, with_server }
+import ./drawings { all_of, any_of, brakes, fault }
+import ./helpers {
+  admin, analyze, analyze_and_sign, draw, draw_tree, new_engineer, new_reviewer, post_signature,
+  put_cause, safeguard, test_keys, with_server,
+}
 
 with scenarios
 with Keys, keys.KeyChecks = test_keys()
@@ -31,5 +35,88 @@ test "a retry doesn't save a second analysis, even if a reply is lost" {
     _ = simulate(only: [:lost_reply], () => retrying.post("/trees/fire/analyses", ""))
     expect retrying.post("/trees/fire/analyses", "").status() == 201
     expect ann.get("/analyses").int_at("items.size") == 1
+  })
+}
+
+test "an edit to a shared branch reopens each signed analysis that reaches it, and no other" {
+  with_server(() => {
+    (ann, bo, rita) = (new_engineer("ann"), new_engineer("bo"), new_reviewer("rita"))
+    draw_tree(ann, brakes())
+    draw_tree(bo, [any_of("slips", ["main-brake"])])
+    draw_tree(bo, [any_of("sticks", ["spare-brake"])])
+    paths = ["arm-drops", "slips", "sticks"].map(event => analyze_and_sign(rita, event))
+    expect ann.get("/analyses?cause=main-brake&status=signed").int_at("items.size") == 2
+
+    expect put_cause(ann, 1, any_of("main-brake", ["pad-worn"])).json_at("reopened") == "[1,2]"
+    expect paths.map(path => rita.get(path).text_at("status")) == ["reopened", "reopened", "signed"]
+    expect rita.get("/analyses?status=reopened").int_at("items.size") == 2
+
+    edits = rita.get("{paths[1]}/edits")
+    expect edits.int_at("items.size") == 1 and edits.text_at("items.0.code") == "main-brake"
+    expect edits.int_at("items.0.author_id") == 2
+    expect rita.get("{paths[2]}/edits").int_at("items.size") == 0
+  })
+}
+
+test "an analysis stays reopened if the edit is undone, until a later one is signed" {
+  with_server(() => {
+    (ann, rita) = (new_engineer("ann"), new_reviewer("rita"))
+    draw_tree(ann, brakes())
+    path = analyze_and_sign(rita, "arm-drops")
+    expect put_cause(ann, 1, any_of("power", ["pad-worn"])).json_at("reopened") == "[1]"
+    expect put_cause(ann, 2, fault("power")).json_at("reopened") == "[]"
+    _ = analyze(rita, "arm-drops")
+    expect rita.get(path).text_at("status") == "reopened"
+    expect post_signature(rita, path).text_at("error") == "the analysis is reopened"
+
+    _ = analyze_and_sign(rita, "arm-drops")
+    expect rita.get(path).text_at("status") == "superseded"
+    expect rita.get(path).text_at("statement") == "Reviewed"
+    expect rita.get("/analyses?status=reopened").int_at("items.size") == 0
+  })
+}
+
+test "a new title reopens an analysis, but a handover or an edit that changes nothing doesn't" {
+  with_server(() => {
+    (ann, bo, rita) = (new_engineer("ann"), new_engineer("bo"), new_reviewer("rita"))
+    draw_tree(ann, brakes())
+    path = analyze_and_sign(rita, "arm-drops")
+    expect put_cause(ann, 1, all_of("arm-drops", ["spare-brake", "main-brake"])).status() == 200
+    expect admin().put("/causes/power/team", `{"team_id":2}`).status() == 200
+    draw(bo, [any_of("above", ["arm-drops"])])
+    expect rita.get(path).text_at("status") == "signed"
+
+    renamed = `{"revision":1,"title":"Either supply fails","kind":"fault"}`
+    expect bo.put("/causes/power", renamed).json_at("reopened") == "[1]"
+  })
+}
+
+test "an analysis of older logic can't be signed" {
+  with_server(() => {
+    (ann, rita) = (new_engineer("ann"), new_reviewer("rita"))
+    draw_tree(ann, brakes())
+    path = analyze(rita, "arm-drops")
+    expect safeguard(rita, path, "power").status() == 201
+    expect put_cause(ann, 1, any_of("arm-drops", ["main-brake"])).json_at("reopened") == "[]"
+    expect post_signature(rita, path).text_at("error") == "the analysis is outdated"
+  })
+}
+
+test "if an edit races a signature, the signature is refused or the edit reports reopening it" {
+  signer = each(0, 1)
+  with_server(() => {
+    (ann, rita) = (new_engineer("ann"), new_reviewer("rita"))
+    draw_tree(ann, [fault("a"), fault("b"), all_of("top", ["a", "b"])])
+    path = analyze(rita, "top")
+    replies = tasks.map_index(2, i => {
+      if i == signer { post_signature(rita, path) } else { put_cause(ann, 1, any_of("top", ["a"])) }
+    })
+
+    outcome = (
+      replies[signer].status(),
+      replies[1 - signer].json_at("reopened"),
+      rita.get(path).text_at("status"),
+    )
+    expect outcome is (201, "[1]", "reopened") | (409, "[]", "outdated")
   })
 }

@@ -11,6 +11,7 @@ import server/row_ids { Id }
 import server/verbs { Verbs }
 import ./access { Causes, Engineer }
 import ./accounts
+import ./analyses
 import ./logic { Kind }
 
 pub fn add_routes(edit router: http.Router<Text>) {
@@ -125,7 +126,10 @@ fn add_cause(engineer: Engineer, edit tx: Tx, new: NewCause) -> Created<Cause> {
 // `revision` is the one that the engineer was looking at.
 data Edit is Json { revision: Int, title: Title, kind: Kind, inputs: Inputs = [] }
 
-fn edit_cause(engineer: Engineer, edit tx: Tx, code: Code, new: Edit) -> Cause {
+// `reopened` has the ids of the signed analyses that this edit reopened.
+data Edited is Json { cause: Cause, reopened: List<Int> }
+
+fn edit_cause(engineer: Engineer, edit tx: Tx, code: Code, new: Edit) -> Edited {
   cause = error.found(find(edit tx, code))
   if cause.team_id != engineer.team_id {
     fail error.forbidden("another team maintains this cause", code: "other_team")
@@ -137,7 +141,7 @@ fn edit_cause(engineer: Engineer, edit tx: Tx, code: Code, new: Edit) -> Cause {
 
   content = checked_content(edit tx, new.title, new.kind, new.inputs)
   if content == (Content { title: cause.title, kind: cause.kind, inputs: cause.inputs }) {
-    return cause
+    return Edited { cause, reopened: [] }
   }
 
   // Transactions are serializable, so two edits can't each close half of a cycle.
@@ -146,12 +150,13 @@ fn edit_cause(engineer: Engineer, edit tx: Tx, code: Code, new: Edit) -> Cause {
     fail error.conflict("the cause would be one of its own causes", code: "cycle")
   }
 
+  reopened = analyses.signed_over(edit tx, code)
   revision = cause.revision + 1
   add_revision(edit tx, engineer, code, revision, content)
   tx.must_change(
     "update {access.own_causes(engineer)} set revision = {revision} where code = {code}"
   )
-  row.required(find(edit tx, code))
+  Edited { cause: row.required(find(edit tx, code)), reopened }
 }
 
 // A cause as one edit left it.

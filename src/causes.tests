@@ -62,8 +62,10 @@ test "an edit makes a revision and keeps the last, unless it changes nothing" {
   with_server(() => {
     ann = new_engineer("ann")
     draw(ann, brakes())
-    expect put_cause(ann, 1, any_of("main-brake", ["power", "pad-worn"])).int_at("revision") == 1
-    expect put_cause(ann, 1, all_of("main-brake", ["power", "pad-worn"])).int_at("revision") == 2
+    expect put_cause(ann, 1, any_of("main-brake", ["power", "pad-worn"])).int_at("cause.revision")
+      == 1
+    expect put_cause(ann, 1, all_of("main-brake", ["power", "pad-worn"])).int_at("cause.revision")
+      == 2
 
     history = ann.get("/causes/main-brake/revisions")
     expect history.text_at("items.0.kind") == "any_of"

@@ -141,5 +141,15 @@ pub Migrations is db.Schema {
       "safeguard",
       "not exists (select 1 from signature where signature.analysis_id = old.analysis_id)",
     ),
+    db.step("index_findings_by_cause", "create index finding_by_cause on finding (code, revision)"),
+    db_rules.on_insert(
+      "signed_logic_is_current",
+      "signature",
+      """
+        not exists (
+          select 1 from finding join cause on cause.code = finding.code
+          where finding.analysis_id = new.analysis_id and cause.revision <> finding.revision)
+        """,
+    ),
   ]
 }

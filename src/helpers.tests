@@ -79,3 +79,15 @@ pub fn safeguard(reviewer: TestClient, analysis: Str, fault: Str) -> Reply {
 pub fn post_signature(reviewer: TestClient, analysis: Str) -> Reply {
   reviewer.post("{analysis}/signature", `{"statement":"Reviewed"}`)
 }
+
+// Runs an analysis, gives each single fault a safeguard, signs it, and returns its path.
+pub fn analyze_and_sign(reviewer: TestClient, event: Str) -> Text {
+  path = analyze(reviewer, event)
+  singles = reviewer.get("{path}/singles")
+  for at in 0..singles.int_at("items.size") {
+    expect safeguard(reviewer, path, singles.text_at("items.{at}.fault")).status() == 201
+  }
+
+  expect post_signature(reviewer, path).status() == 201
+  path
+}
