@@ -151,5 +151,9 @@ pub Migrations is db.Schema {
           where finding.analysis_id = new.analysis_id and cause.revision <> finding.revision)
         """,
     ),
+    db.step(
+      "add_safeguard_origin",
+      "alter table safeguard add column copied_from bigint references analysis",
+    ),
   ]
 }

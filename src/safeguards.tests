@@ -1,8 +1,9 @@
 import keys
 import server/scenarios
-import ./drawings { brakes, fault }
+import ./drawings { all_of, any_of, brakes, fault }
 import ./helpers {
-  admin, analyze, draw, draw_tree, new_engineer, new_reviewer, safeguard, test_keys, with_server,
+  admin, analyze, draw, draw_tree, new_engineer, new_reviewer, put_cause, safeguard, test_keys,
+  with_server,
 }
 
 with scenarios
@@ -43,5 +44,46 @@ test "a safeguard takes a reviewer, some words, and a fault of the analysis" {
     blank = `{"fault":"power","description":" \u00a0\n"}`
     expect rita.post("{path}/safeguards", blank).text_at("field") == "description"
     expect safeguard(rita, "/analyses/9", "power").status() == 404
+  })
+}
+
+test "safeguards are copied, except for a fault that was edited or has become a single" {
+  with_server(() => {
+    (ann, rita) = (new_engineer("ann"), new_reviewer("rita"))
+    codes = ["kept", "edited", "promoted", "dropped"]
+    draw(ann, codes.map(code => fault(code)))
+    draw(ann, [all_of("both", ["promoted", "dropped"])])
+    draw_tree(ann, [any_of("top", ["kept", "edited", "both"])])
+    earlier = analyze(rita, "top")
+    for code in codes { expect safeguard(rita, earlier, code).status() == 201 }
+
+    expect put_cause(ann, 1, all_of("both", ["promoted"])).status() == 200
+    expect ann.put("/causes/edited", `{"revision":1,"title":"New","kind":"fault"}`).status() == 200
+    path = analyze(rita, "top")
+    expect rita.get("{path}/safeguards").int_at("items.size") == 0
+
+    (copies, source) = ("{path}/safeguards/copies", `{"from_analysis":1}`)
+    expect ann.post(copies, source).status() == 403
+    expect rita.post(copies, source).int_at("copied") == 1
+    expect rita.post(copies, source).int_at("copied") == 0
+    copied = rita.get("{path}/safeguards")
+    expect copied.text_at("items.0.fault") == "kept" and copied.int_at("items.0.copied_from") == 1
+  })
+}
+
+test "safeguards are copied only into an open analysis, from another of the same tree" {
+  with_server(() => {
+    (ann, rita) = (new_engineer("ann"), new_reviewer("rita"))
+    draw_tree(ann, brakes())
+    draw_tree(ann, [any_of("dark", ["power"])])
+    (path, _, _) = (analyze(rita, "dark"), analyze(rita, "arm-drops"), analyze(rita, "dark"))
+    for from in [1, 2, 9] {
+      reply = rita.post("{path}/safeguards/copies", "\{\"from_analysis\":{from}}")
+      expect reply.text_at("field") == "from_analysis"
+    }
+
+    expect put_cause(ann, 1, fault("dark")).status() == 200
+    expect rita.post("{path}/safeguards/copies", `{"from_analysis":3}`).text_at("code")
+      == "not_open"
   })
 }
