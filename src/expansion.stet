@@ -1,6 +1,6 @@
 // Finds every single fault, and every pair of faults, that is sufficient to cause a tree's event.
 // It tries them all, 64 at a time, with one in each bit of a word.
-import ./logic { Cause, Logic, occurs }
+import ./logic { Cause, Logic, occurs, order_is_ignored }
 
 spec fn is_fault(logic: Logic, at: Int) -> Bool {
   0 <= at < logic.causes.size and logic.causes[at].kind == :fault
@@ -35,6 +35,28 @@ pub fn expand(logic: Logic) -> List<Finding> {
   // No listed pair contains a fault that's listed as sufficient alone.
   claim every finding in result {
     every partner in finding.partners { not finding.is_single and not result[partner].is_single }
+  }
+
+  // No two faults, in either order, can cause the event without a reviewer being shown why.
+  claim every first in 0..result.size {
+    every second in 0..result.size {
+      if is_fault(logic, first) and is_fault(logic, second) and triggers(logic, first, second) {
+        result[first].is_single
+          or result[second].is_single
+          or result[first].partners.has(second)
+          or result[second].partners.has(first)
+      }
+    }
+  }
+
+  claim never panics
+
+  prove every first in 0..logic.causes.size {
+    every second in 0..first {
+      triggers(logic, first, second) == triggers(logic, second, first)
+    }
+  } by {
+    order_is_ignored(logic.causes, logic.event(), first, second)
   }
 
   size = logic.causes.size
