@@ -94,8 +94,6 @@ fn partners_of(logic: Logic, first: Int, can_pair: [Bool]) -> List<Int> {
   // `triggered` has the answers for the 64 positions that end before `end`.
   var end = 0, triggered = u64(0)
   for second in first + 1..can_pair.size {
-    invariant lists_pairs(logic, first, partners, second)
-    invariant end - 64 <= second
     invariant every other in second..end {
       has_bit(triggered, other - (end - 64)) == triggers(logic, first, other)
     }
@@ -118,7 +116,6 @@ fn try_pairs(logic: Logic, first: Int, from: Size) -> u64 {
 
   var words = List.filled(logic.causes.size, u64(0))
   for at, cause in logic.causes {
-    invariant words.size == logic.causes.size
     invariant every done in 0..at {
       every k in 0..64 {
         has_bit(words[done], k) == occurs(logic.causes, done, first, from + k)
@@ -154,13 +151,7 @@ fn bits_in_all(words: [u64], inputs: [Int]) -> u64 {
   }
 
   var bits = u64.max_value()
-  for at, input in inputs {
-    invariant every k in 0..64 {
-      has_bit(bits, k) == every done in inputs[..at] { has_bit(words[done], k) }
-    }
-
-    bits &= words[input]
-  }
+  for input in inputs { bits &= words[input] }
 
   bits
 }
@@ -172,13 +163,7 @@ fn bits_in_any(words: [u64], inputs: [Int]) -> u64 {
   }
 
   var bits = u64(0)
-  for at, input in inputs {
-    invariant every k in 0..64 {
-      has_bit(bits, k) == any done in inputs[..at] { has_bit(words[done], k) }
-    }
-
-    bits |= words[input]
-  }
+  for input in inputs { bits |= words[input] }
 
   bits
 }

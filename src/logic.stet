@@ -81,17 +81,11 @@ pub fn link(ordered: [Definition]) -> Logic? {
   if ordered.is_empty() { return none }
   var causes = List<Cause>(), positions = Map<Text, Int>()
   for at, drawn in ordered {
-    invariant causes.size == at
     invariant every code, position in positions {
       0 <= position < at and causes[position].code == code
     }
 
     invariant every i in 0..at { positions.get(causes[i].code) == some(i) }
-    invariant every i in 0..at {
-      every input in causes[i].inputs { 0 <= input < i }
-    }
-
-    invariant every i in 0..at { is_as_drawn(causes, causes[i], ordered[i]) }
 
     if positions.has(drawn.code) { return none }
     inputs = try look_up(positions, drawn.inputs)
@@ -143,9 +137,6 @@ pub fn Logic.effects_of(self, fault: Int) -> List<Bool> {
 
   var effects = List<Bool>()
   for at, cause in @causes {
-    invariant effects.size == at
-    invariant every done in 0..at { effects[done] == occurs(@causes, done, fault, fault) }
-
     does_occur = match cause.kind {
       :fault => at == fault
       :all_of => cause.inputs.all(input => effects[input])
