@@ -13,3 +13,18 @@
 5. A signature never vouches for logic that has changed: an edit anywhere in the tree reopens the signed analysis, and an analysis of older logic can't be signed.
 6. What was signed stays on record as it was, with its logic, results and safeguards.
 7. Only the team that maintains a cause can edit it, and no edit silently overwrites another.
+
+## Other rules
+- A code is 1 to 64 lower-case letters, digits and hyphens, and never changes. Two codes are two causes, even if they describe the same part.
+- A branch has 1 to 3,000 inputs, which must exist already and can't lead back to it. Their order doesn't matter, and one that's given twice counts once.
+- An edit may turn a fault into a branch, or a branch into a fault.
+- An edit that changes nothing makes no revision and reopens nothing. Nor does handing a cause to another team.
+- Causes, trees, analyses, teams and accounts are never deleted.
+- An edit isn't refused for making some tree too large. Analyzing that tree is, with 422, and no partial result is saved.
+- A safeguard belongs to one basic fault in one analysis. Pairs and weak points may have safeguards on their faults, but don't need them for a signature.
+- Safeguards can only be changed while the analysis is open, and then by any reviewer.
+- A new analysis starts with no safeguards. A copy leaves out those whose fault has been edited, has left the tree or has become sufficient alone, and those that are there already. The reviewer who copies one is recorded as its author.
+- An analysis has one signature, which can't be withdrawn. To correct one, sign a new analysis of the tree.
+- An account's role never changes, and an engineer is in exactly one team. An admin can't edit or sign, but can issue any account's token, and so has to be trusted.
+- ADMIN_TOKEN signs in as account 1. Only changing the setting revokes it.
+- A name has up to 100 characters, a title 500, and a safeguard or a statement 4,000. None can be blank.

@@ -1,3 +1,91 @@
 # Fault Tree Review
 
-An HTTP service that expands fault trees into every single fault and pair of faults that can cause an unwanted event. It keeps its data in Postgres 14 or later.
+An HTTP service that expands fault trees into every single fault and pair of faults that can cause an unwanted event, and shows where backups share a weak point. Engineers draw the trees from a shared catalog of causes. Reviewers attach safeguards, sign analyses, and see which ones a later edit has reopened. Combinations of three or more faults aren't reported.
+
+## Running it
+It needs Postgres 14 or later, and creates its own tables. Any number of copies can share the database.
+
+    stet build
+    export ADMIN_TOKEN=$(openssl rand -hex 16)
+    DATABASE_URL=postgres://user:password@localhost/fault_trees tmp/main
+
+It listens on 127.0.0.1:8080, unless you set HOST or PORT. Set HOSTS to the names that it answers to. To try it with no database of your own, make the last line `kit/bin/with-database tmp/main`.
+
+## An example
+Two brakes hold an arm, and both take their power from one supply. Run this on an empty database, in a shell that has the same ADMIN_TOKEN.
+
+```sh
+get()  { curl -s "127.0.0.1:8080$2" -H "Authorization: Bearer $1"; echo; }
+send() { curl -s -X "$2" "127.0.0.1:8080$3" -H "Authorization: Bearer $1" --json "$4"; echo; }
+
+send $ADMIN_TOKEN POST /teams '{"name":"Arm"}'
+send $ADMIN_TOKEN POST /accounts '{"name":"Ann","role":"engineer","team_id":1}'
+send $ADMIN_TOKEN POST /accounts '{"name":"Rita","role":"reviewer"}'
+ANN=$(send $ADMIN_TOKEN POST /accounts/2/token '' | cut -d'"' -f4)
+RITA=$(send $ADMIN_TOKEN POST /accounts/3/token '' | cut -d'"' -f4)
+
+send $ANN POST /causes '{"code":"power","title":"24 V supply surges","kind":"fault"}'
+send $ANN POST /causes '{"code":"pad","title":"Pad is worn","kind":"fault"}'
+send $ANN POST /causes '{"code":"coil","title":"Coil sticks","kind":"fault"}'
+send $ANN POST /causes '{"code":"main","title":"Main brake fails","kind":"any_of","inputs":["pad","power"]}'
+send $ANN POST /causes '{"code":"spare","title":"Spare brake fails","kind":"any_of","inputs":["coil","power"]}'
+send $ANN POST /causes '{"code":"drop","title":"Arm drops","kind":"all_of","inputs":["main","spare"]}'
+send $ANN POST /trees '{"event":"drop"}'
+send $ANN POST /trees/drop/analyses ''
+
+get $RITA /analyses/1/singles            # power
+get $RITA /analyses/1/pairs              # coil with pad
+get $RITA /analyses/1/weak-points/power  # it takes out both main and spare
+send $RITA POST /analyses/1/signature '{"statement":"Reviewed"}'  # 409, since power has no safeguard
+send $RITA POST /analyses/1/safeguards '{"fault":"power","description":"A crowbar circuit cuts the supply"}'
+send $RITA POST /analyses/1/signature '{"statement":"Reviewed"}'
+
+send $ANN PUT /causes/spare '{"revision":1,"title":"Spare brake fails","kind":"any_of","inputs":["coil"]}'
+get $RITA '/analyses?status=reopened'    # analysis 1
+get $RITA /analyses/1/edits              # Ann's edit to spare
+```
+
+## Routes
+Each takes a bearer token, apart from `GET /healthz`. A list returns up to 100 `items`, and if there are more, a `next` to pass as `?after=`. A write that repeats an `Idempotency-Key` header gets the first reply, unless it asks for a token. A refusal has an `error`, and may have a `code` or the `field` that's wrong.
+
+| Who | Route | What it does |
+|-|-|-|
+| Admin | `POST /teams`, `POST /accounts` | Adds a team, or an `engineer`, `reviewer` or `admin` |
+| Admin | `POST` or `DELETE /accounts/:id/token` | Replaces or revokes a token |
+| Admin | `PUT /accounts/:id/team`, `PUT /causes/:code/team` | Moves an engineer or a cause to another `team_id` |
+| Engineer | `POST /causes` | Adds a `fault`, or an `all_of` or `any_of` branch, for their team |
+| Engineer | `PUT /causes/:code` | Edits the current `revision` of their team's cause. The reply lists the analyses that this `reopened` |
+| Engineer | `POST /trees` | Declares a cause an unwanted `event` |
+| Anyone | `GET /teams`, `/accounts`, `/trees`, `/trees/:event/causes` | Lists them |
+| Anyone | `GET /causes`, `/causes/:code`, `/causes/:code/revisions` | Shows the catalog, which can be filtered by `team_id` and `kind` |
+| Anyone | `POST /trees/:event/analyses` | Expands the tree as it is now |
+| Anyone | `GET /analyses`, `/analyses/:id` | Shows analyses, which can be filtered by `event`, `cause` and `status` |
+| Anyone | `GET /analyses/:id/singles` | The faults that are sufficient alone, and whether each is addressed |
+| Anyone | `GET /analyses/:id/pairs` | Faults with their `partners`. Each pair is listed once, under the code that sorts first |
+| Anyone | `GET /analyses/:id/weak-points`, `…/weak-points/:fault` | The faults that alone bring about two or more inputs of an all-of branch, and which inputs those are |
+| Anyone | `GET /analyses/:id/causes`, `…/edits`, `…/safeguards` | The logic that was analyzed, the edits to it since, and its safeguards |
+| Reviewer | `POST /analyses/:id/safeguards`, `DELETE …/safeguards/:safeguard_id` | Attaches or removes a safeguard |
+| Reviewer | `POST /analyses/:id/safeguards/copies` | Copies those that still apply `from_analysis`, another of the same tree |
+| Reviewer | `POST /analyses/:id/signature` | Signs it, with a `statement` |
+
+An analysis is `open` until it's `signed`. An edit to any cause in it makes an open one `outdated`, and a signed one `reopened`. Either way, run a new analysis and sign that. The earlier signed ones of that tree are then `superseded`.
+
+A tree can be analyzed if it has at most 3,000 causes and 20,000 links. The largest, with over four million pairs, takes about 5 seconds and 120 MB.
+
+## What's proved, and what isn't
+**Proved,** for every tree that is given to the expansion (src/logic.stet, src/expansion.stet and src/weak_points.stet):
+- Every single fault and pair that it finds triggers the event, none is missed, and no pair contains a fault that is sufficient alone.
+- A code is one cause however many branches reach it, and each cause has the kind and the inputs that its definition gives.
+- For each fault, it finds exactly the all-of branches in which that fault alone brings about two or more inputs, and those inputs.
+
+It's also proved that signing is cleared exactly when the analysis is open and each of its single faults has a safeguard (src/clearance.stet). Reading those facts from the database is only tested.
+
+**Checked by the database at each commit** (src/database.stet):
+- A signed analysis has a safeguard for every single fault, and its logic was current when it was signed.
+- Revisions, results and signatures can't be changed or deleted, and a signed analysis can't gain, lose or change a safeguard.
+
+**Only tested:**
+- Reading a tree from the database, putting its causes in order, and saving and showing the results. Generated trees are compared with a textbook model, both in memory and through the API.
+- An analysis's status, including which edits reopen it. Generated reviews, with restarts, are compared with a plain model.
+- Roles, teams, copying safeguards, and refusing cycles and stale edits. So are races between two edits, and between a signature and an edit or a safeguard's removal.
+- The largest trees, which the scripts in test/ run through the built program.
