@@ -155,5 +155,40 @@ pub Migrations is db.Schema {
       "add_safeguard_origin",
       "alter table safeguard add column copied_from bigint references analysis",
     ),
+    db_rules.on_insert(
+      "signed_gains_no_finding",
+      "finding",
+      "not exists (select 1 from signature where signature.analysis_id = new.analysis_id)",
+    ),
+    // The other rules only look at the findings that are there. A cause without one could be a bare
+    // single fault, and an edit to it would reopen nothing.
+    db_rules.on_insert(
+      "signed_tree_is_whole",
+      "signature",
+      """
+        array(select code from finding where finding.analysis_id = new.analysis_id order by code)
+          = array(
+            select event from analysis where analysis.id = new.analysis_id
+            union
+            select unnest(cause_revision.inputs) collate "C"
+            from finding join cause_revision
+              on cause_revision.code = finding.code and cause_revision.revision = finding.revision
+            where finding.analysis_id = new.analysis_id
+            order by 1)
+        """,
+    ),
+    db_rules.on_insert(
+      "signed_counts_are_right",
+      "signature",
+      """
+        (select (single_count, pair_count, weak_point_count) from analysis
+          where analysis.id = new.analysis_id)
+        = (select (
+            count(*) filter (where is_single),
+            coalesce(sum(cardinality(partners)), 0),
+            count(*) filter (where cardinality(defeated_branches) > 0))
+          from finding where finding.analysis_id = new.analysis_id)
+        """,
+    ),
   ]
 }

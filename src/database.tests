@@ -5,18 +5,26 @@ import server/scenarios
 import server/test_db
 import ./drawings { all_of, fault }
 import ./helpers {
-  analyze, draw_tree, new_engineer, new_reviewer, post_signature, safeguard, test_keys, with_server,
+  analyze, draw, draw_tree, new_engineer, new_reviewer, post_signature, put_cause, safeguard,
+  test_keys, with_server,
 }
 
 with scenarios
 with Keys, keys.KeyChecks = test_keys()
 
-fn expect_refused(rule: Str, statement: Sql) {
+const sign_first: Sql =
+  "insert into signature (analysis_id, signer_id, statement) values (1, 3, 'Fine')"
+
+fn execute(statement: Sql) {
   with db.Pool = db.new_pool(), db.Db = test_db.of_scene() {
-    _ = db.transaction(tx => tx.execute(db.unchecked(statement))) catch e {
-      expect e.cause == :rejected and "{e.detail()}".contains(rule)
-      return
-    }
+    db.transaction(tx => tx.execute(db.unchecked(statement)))
+  }
+}
+
+fn expect_refused(rule: Str, statement: Sql) {
+  execute(statement) catch e {
+    expect e.cause == :rejected and "{e.detail()}".contains(rule)
+    return
   }
 
   panic("the database allowed what {rule} forbids")
@@ -27,12 +35,11 @@ test "the database refuses a signature over a bare single fault, or over older l
     (ann, rita) = (new_engineer("ann"), new_reviewer("rita"))
     draw_tree(ann, [fault("fire")])
     path = analyze(rita, "fire")
-    sign: Sql = "insert into signature (analysis_id, signer_id, statement) values (1, 3, 'Fine')"
-    expect_refused("signed_singles_are_addressed", sign)
+    expect_refused("signed_singles_are_addressed", sign_first)
 
     expect safeguard(rita, path, "fire").status() == 201
     expect ann.put("/causes/fire", `{"revision":1,"title":"Smoke","kind":"fault"}`).status() == 200
-    expect_refused("signed_logic_is_current", sign)
+    expect_refused("signed_logic_is_current", sign_first)
     expect_refused("revision_never_falls", "update cause set revision = 1")
   })
 }
@@ -49,6 +56,11 @@ test "the database refuses to change what was signed" {
     expect_refused("analysis_is_final", "update analysis set pair_count = 0")
     expect_refused("finding_is_final", "update finding set partners = '\{}'")
     expect_refused("finding_is_kept", "delete from finding where code = 'b'")
+    draw(ann, [fault("late")])
+    expect_refused(
+      "signed_gains_no_finding",
+      `insert into finding values (1, 3, 'late', 1, false, '{}', '{}')`,
+    )
     expect_refused("safeguard_is_final", "update safeguard set description = 'Other'")
     expect_refused("signed_loses_no_safeguard", "delete from safeguard")
     expect_refused(
@@ -59,5 +71,59 @@ test "the database refuses to change what was signed" {
     )
     expect_refused("signature_is_final", "update signature set signer_id = 2")
     expect_refused("signature_is_kept", "delete from signature")
+  })
+}
+
+// No foreign key holds this revision, since it isn't current and was never analyzed.
+test "the database keeps a revision that nothing refers to" {
+  with_server(() => {
+    ann = new_engineer("ann")
+    draw(ann, [fault("a"), fault("b")])
+    expect put_cause(ann, 1, all_of("b", ["a"])).status() == 200
+    expect_refused(
+      "revision_is_kept",
+      "delete from cause_revision where code = 'b' and revision = 1",
+    )
+  })
+}
+
+fn draw_pair_and_stray() {
+  (ann, _) = (new_engineer("ann"), new_reviewer("rita"))
+  draw_tree(ann, [fault("stray"), fault("a"), fault("b"), all_of("top", ["a", "b"])])
+}
+
+test "the database refuses a signature unless the findings are those of the whole tree" {
+  with_server(() => {
+    draw_pair_and_stray()
+    execute("insert into analysis values (1, 'top', 2, now(), 0, 0, 0)")
+    expect_refused("signed_tree_is_whole", sign_first)
+
+    execute(`insert into finding values (1, 2, 'top', 1, false, '{}', '{}')`)
+    execute(`insert into finding values (1, 0, 'a', 1, false, '{}', '{}')`)
+    expect_refused("signed_tree_is_whole", sign_first)
+
+    execute(`insert into finding values (1, 1, 'b', 1, false, '{}', '{}')`)
+    execute(`insert into finding values (1, 3, 'stray', 1, false, '{}', '{}')`)
+    expect_refused("signed_tree_is_whole", sign_first)
+  })
+}
+
+test "the database refuses a signature unless the counts are those of the findings" {
+  with_server(() => {
+    draw_pair_and_stray()
+    execute("""
+      insert into analysis values
+        (1, 'top', 2, now(), 1, 1, 0), (2, 'top', 2, now(), 0, 0, 0),
+        (3, 'top', 2, now(), 0, 1, 1), (4, 'top', 2, now(), 0, 1, 0)
+      """)
+    execute(`insert into finding select id, 0, 'a', 1, false, '{1}', '{}' from analysis`)
+    execute(`insert into finding select id, 1, 'b', 1, false, '{}', '{}' from analysis`)
+    execute(`insert into finding select id, 2, 'top', 1, false, '{}', '{}' from analysis`)
+
+    rule = "signed_counts_are_right"
+    expect_refused(rule, "insert into signature values (1, 3, now(), 'A single too many')")
+    expect_refused(rule, "insert into signature values (2, 3, now(), 'A pair too few')")
+    expect_refused(rule, "insert into signature values (3, 3, now(), 'A weak point too many')")
+    execute("insert into signature values (4, 3, now(), 'Right')")
   })
 }
