@@ -91,6 +91,17 @@ fn bad_inputs(take problem: error.Sentence) -> error.Error {
 }
 
 fn checked_content(edit tx: Tx, title: Str, kind: Kind, given: [Code]) -> Content {
+  claim if succeeds {
+    result.kind == kind and given.all(code => result.inputs.has(code))
+  }
+
+  // An input that was saved twice would pass for two backups.
+  claim if succeeds {
+    every at in 0..result.inputs.size {
+      every earlier in 0..at { result.inputs[earlier] != result.inputs[at] }
+    }
+  }
+
   if kind == :fault and not given.is_empty() { fail bad_inputs("a fault has no inputs") }
   if kind != :fault and given.is_empty() { fail bad_inputs("a branch needs at least one input") }
 

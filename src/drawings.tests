@@ -43,6 +43,14 @@ pub fn drawn_from(sketches: Sketches) -> List<Definition> {
   drawn
 }
 
+// The codes of a cause and of all those below it, in order.
+pub fn reached(drawn: [Definition], code: Str) -> List<Text> {
+  cause = drawn.first_where(each => each.code == code) else panic("it's drawn")
+  var codes = cause.inputs.flat_map(input => reached(drawn, input))
+  codes.push(code)
+  Set.of(codes).keys().sorted()
+}
+
 // The textbook method: multiplies out the combinations of any size, and keeps the minimal ones.
 pub fn minimal_cut_sets(drawn: [Definition], code: Str) -> List<List<Text>> {
   cause = drawn.first_where(each => each.code == code) else panic("it's drawn")

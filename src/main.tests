@@ -4,7 +4,7 @@ import sim
 import server/access_test { Customer }
 import server/request_search
 import server/scenarios { kill, start }
-import ./drawings { all_of, any_of, brakes, fault, minimal_cut_sets }
+import ./drawings { all_of, any_of, brakes, fault, minimal_cut_sets, reached }
 import ./helpers {
   admin, analyze, analyze_and_sign, draw, draw_tree, new_engineer, new_reviewer, post_signature,
   put_cause, safeguard, test_keys, with_server,
@@ -33,13 +33,6 @@ data Remembered {
   bare_singles: List<Text>,
   is_signed: Bool = false,
   is_edited: Bool = false,
-}
-
-fn reached(drawn: [Definition], code: Str) -> List<Text> {
-  cause = drawn.first_where(each => each.code == code) else panic("it's drawn")
-  var codes = cause.inputs.flat_map(input => reached(drawn, input))
-  codes.push(code)
-  codes
 }
 
 fn remember(drawn: [Definition], event: Str) -> Remembered {

@@ -1,7 +1,8 @@
 import keys
 import server/scenarios
-import ./drawings { Sketches, all_of, any_of, brakes, drawn_from, fault, minimal_cut_sets }
+import ./drawings { Sketches, all_of, any_of, brakes, drawn_from, fault, minimal_cut_sets, reached }
 import ./helpers { analyze, draw_tree, new_engineer, put_cause, test_keys, with_server }
+import ./logic { Definition }
 
 with scenarios
 with Keys, keys.KeyChecks = test_keys()
@@ -63,27 +64,71 @@ fn combinations(client: scenarios.TestClient, path: Str) -> List<List<Text>> {
   found.sorted()
 }
 
+// By the model, a fault brings about a backup if it's one of that backup's cut sets.
+fn expected_defeats(drawn: [Definition], event: Str, code: Str) -> List<Defeat> {
+  in_tree = reached(drawn, event)
+  var defeats = List<Defeat>()
+  for branch in drawn.sorted_by(each => each.code[..]) {
+    if not in_tree.has(branch.code) or branch.kind != :all_of { continue }
+    backups = branch.inputs.filter(input => minimal_cut_sets(drawn, input).has([code])).sorted()
+    if backups.size >= 2 { defeats.push(Defeat { branch: branch.code, backups }) }
+  }
+
+  defeats
+}
+
+// Analyzes the last of `drawn`, and compares all of its results with the model's.
+fn expect_textbook_results(drawn: [Definition]) {
+  ann = new_engineer("ann")
+  draw_tree(ann, drawn)
+  event = drawn[drawn.size - 1].code
+  path = analyze(ann, event)
+  cut_sets = minimal_cut_sets(drawn, event)
+  expect combinations(ann, path) == cut_sets.filter(set => set.size <= 2)
+  expect all_items<Revision>(ann, "{path}/causes").map(cause => copy cause.code)
+    == reached(drawn, event)
+
+  var weak_points = List<WeakPoint>()
+  for code in drawn.map(each => copy each.code).sorted() {
+    defeats = expected_defeats(drawn, event, code)
+    reply = ann.get("{path}/weak-points/{code}")
+    if defeats.is_empty() {
+      expect reply.status() == 404
+      continue
+    }
+
+    expect json.decode<Defeats>(reply.body) == Defeats { fault: code, branches: defeats }
+    weak_points.push(WeakPoint {
+      fault: code,
+      title: "About {code}",
+      is_single: cut_sets.has([code]),
+      branches: defeats.map(defeat => copy defeat.branch),
+    })
+  }
+
+  expect all_items<WeakPoint>(ann, "{path}/weak-points") == weak_points
+  analysis = ann.get(path)
+  expect analysis.int_at("single_count") == cut_sets.count(set => set.size == 1)
+  expect analysis.int_at("pair_count") == cut_sets.count(set => set.size == 2)
+  expect analysis.int_at("weak_point_count") == weak_points.size
+}
+
 test "the server agrees with the textbook's minimal cut sets" (sketches: Sketches) {
   set_time_limit(120s)
-  drawn = drawn_from(sketches)
-  event = drawn[drawn.size - 1].code
-  with_server(() => {
-    ann = new_engineer("ann")
-    draw_tree(ann, drawn)
-    path = analyze(ann, event)
-    expect combinations(ann, path) == minimal_cut_sets(drawn, event).filter(set => set.size <= 2)
+  with_server(() => expect_textbook_results(drawn_from(sketches)))
+}
 
-    // By the model, a fault brings about a backup if it's one of that backup's cut sets.
-    in_tree = all_items<Revision>(ann, "{path}/causes").map(cause => copy cause.code)
-    listed = all_items<WeakPoint>(ann, "{path}/weak-points")
-    for code in in_tree {
-      expected = drawn.filter(
-        branch => in_tree.has(branch.code)
-          and branch.kind == :all_of
-          and branch.inputs.count(input => minimal_cut_sets(drawn, input).has([code])) >= 2
-      )
-      expect listed.filter(point => point.fault == code).flat_map(point => copy point.branches)
-        == expected.map(branch => copy branch.code)
-    }
-  })
+// The codes of the branches sort against the order in which they depend on each other.
+test "a weak point names just the backups that it takes out, in each branch" {
+  with_server(() => expect_textbook_results([
+    fault("power"),
+    fault("bus"),
+    fault("latch"),
+    any_of("z-main", ["power", "bus"]),
+    any_of("y-spare", ["power"]),
+    any_of("x-third", ["bus", "power"]),
+    all_of("w-brakes", ["z-main", "y-spare", "x-third"]),
+    all_of("a-holds", ["w-brakes", "power", "latch"]),
+    all_of("m-drops", ["z-main", "a-holds", "x-third"]),
+  ]))
 }

@@ -23,6 +23,13 @@ pub fn defeats_by(logic: Logic, fault: Int) -> List<Defeat> {
     if backups_lost(logic, branch, fault).size >= 2 { result.any(each => each.branch == branch) }
   }
 
+  // No branch is listed twice.
+  claim every at in 0..result.size {
+    every earlier in 0..at { result[earlier].branch < result[at].branch }
+  }
+
+  claim never panics
+
   effects = logic.effects_of(fault)
   var defeats = List<Defeat>()
   for branch, cause in logic.causes {
