@@ -1,8 +1,8 @@
 // A fault tree's logic, and what it means for a cause to occur. This module knows nothing of the
 // server or the database.
-import graph
 import json { Json }
 import sql { Row }
+import ./ordering { descends, is_whole }
 
 // A cause is a basic fault, or a branch that joins other causes.
 pub type Kind = fault | all_of | any_of
@@ -61,7 +61,7 @@ pub proof fn order_is_ignored(causes: [Cause], at: Int, first: Int, second: Int)
   }
 }
 
-spec fn is_as_drawn(causes: [Cause], cause: Cause, drawn: Definition) -> Bool {
+pub spec fn is_as_drawn(causes: [Cause], cause: Cause, drawn: Definition) -> Bool {
   cause.code == drawn.code
     and cause.kind == drawn.kind
     and cause.inputs.size == drawn.inputs.size
@@ -70,9 +70,20 @@ spec fn is_as_drawn(causes: [Cause], cause: Cause, drawn: Definition) -> Bool {
     }
 }
 
+// Whether each code is defined once, and before it's used.
+pub spec fn is_in_order(ordered: [Definition]) -> Bool {
+  every at in 0..ordered.size {
+    (every earlier in 0..at { ordered[earlier].code != ordered[at].code })
+      and every input in ordered[at].inputs {
+        any earlier in 0..at { ordered[earlier].code == input }
+      }
+  }
+}
+
 // Replaces each input's code by its position. Returns none if there are no definitions, a code is
 // defined twice, or an input isn't defined before it's used.
 pub fn link(ordered: [Definition]) -> Logic? {
+  claim if ordered.size > 0 and is_in_order(ordered) { result is not none }
   claim if result is some(logic) {
     logic.causes.size == ordered.size
       and every at in 0..ordered.size { is_as_drawn(logic.causes, logic.causes[at], ordered[at]) }
@@ -97,6 +108,7 @@ pub fn link(ordered: [Definition]) -> Logic? {
 }
 
 fn look_up(positions: Map<Text, Int>, codes: [Text]) -> List<Int>? {
+  claim (result is not none) == every code in codes { positions.has(code) }
   claim if result is some(found) {
     found.size == codes.size
       and every i in 0..codes.size { positions.get(codes[i]) == some(found[i]) }
@@ -107,10 +119,21 @@ fn look_up(positions: Map<Text, Int>, codes: [Text]) -> List<Int>? {
   found
 }
 
+// Whether these are the causes of one tree: whole, with no cycle, and with only `event` at the top.
+pub spec fn is_tree(event: Str, definitions: [Definition]) -> Bool {
+  definitions.size > 0
+    and is_whole(definitions)
+    and (any heights: Map<Text, Int> { descends(definitions, heights) })
+    and every drawn in definitions {
+      drawn.code == event or any branch in definitions { branch.inputs.has(drawn.code) }
+    }
+}
+
 // Builds the logic of `event` from its definition and those of the causes below it, in any order.
 // The faults come first, in order of their codes. Returns none if a code is missing or defined
-// twice, the definitions have a cycle, or `event` isn't at their top.
+// twice, a fault has inputs, the definitions have a cycle, or `event` isn't at their top.
 pub fn arrange(event: Str, definitions: [Definition]) -> Logic? {
+  claim if is_tree(event, definitions) { result is not none }
   claim if result is some(logic) { logic.causes[logic.event()].code == event }
   claim if result is some(logic) {
     every cause in logic.causes {
@@ -118,14 +141,25 @@ pub fn arrange(event: Str, definitions: [Definition]) -> Logic? {
     }
   }
 
-  by_code = definitions.sorted_by(drawn => drawn.code[..])
-  indexes = Map.of_pairs(List.filled_by(by_code.size, at => (copy by_code[at].code, at)))
-  var inputs = List<List<Int>>()
-  for drawn in by_code { inputs.push(try look_up(indexes, drawn.inputs)) }
+  claim if result is some(logic) {
+    every drawn in definitions {
+      any cause in logic.causes { is_as_drawn(logic.causes, cause, drawn) }
+    }
+  }
 
-  order = graph.Graph.of_lists(inputs).reverse_toposort() catch _ { return none }
-  branches = order.map(at => copy by_code[at]).filter(drawn => drawn.kind != :fault)
-  logic = try link(by_code.filter(drawn => drawn.kind == :fault) + branches)
+  claim if result is some(logic) {
+    every at in 0..logic.causes.size {
+      every earlier in 0..at {
+        if logic.causes[at].kind == :fault { logic.causes[earlier].code < logic.causes[at].code }
+      }
+    }
+  }
+
+  claim never panics except ["deep recursion"]
+  claim terminates
+
+  ordered = try ordering.inputs_first(definitions)
+  logic = try link(ordered)
   if logic.causes[logic.event()].code != event { return none }
   logic
 }
