@@ -72,7 +72,7 @@ pub fn expand(logic: Logic) -> List<Finding> {
 }
 
 // Whether `partners` has just the faults between `first` and `end` that pair with it, each once.
-spec fn lists_pairs(logic: Logic, first: Int, partners: [Int], end: Int) -> Bool {
+pub spec fn lists_pairs(logic: Logic, first: Int, partners: [Int], end: Int) -> Bool {
   (every second in partners { first < second < end and is_pair(logic, first, second) })
     and (every second in first + 1..end {
       if is_pair(logic, first, second) { partners.has(second) }

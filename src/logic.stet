@@ -2,7 +2,7 @@
 // server or the database.
 import json { Json }
 import sql { Row }
-import ./ordering { descends, is_whole }
+import ./ordering { descends, has_distinct_codes, is_whole }
 
 // A cause is a basic fault, or a branch that joins other causes.
 pub type Kind = fault | all_of | any_of
@@ -134,6 +134,7 @@ pub spec fn is_tree(event: Str, definitions: [Definition]) -> Bool {
 // twice, a fault has inputs, the definitions have a cycle, or `event` isn't at their top.
 pub fn arrange(event: Str, definitions: [Definition]) -> Logic? {
   claim if is_tree(event, definitions) { result is not none }
+  claim if result is not none { has_distinct_codes(definitions) }
   claim if result is some(logic) { logic.causes[logic.event()].code == event }
   claim if result is some(logic) {
     every cause in logic.causes {

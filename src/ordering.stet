@@ -22,7 +22,7 @@ pub spec fn is_whole(definitions: [Definition]) -> Bool {
   }
 }
 
-spec fn has_distinct_codes(definitions: [Definition]) -> Bool {
+pub spec fn has_distinct_codes(definitions: [Definition]) -> Bool {
   every at in 0..definitions.size {
     every earlier in 0..at { definitions[earlier].code != definitions[at].code }
   }
@@ -45,6 +45,7 @@ pub fn inputs_first(definitions: [Definition]) -> List<Definition>? {
     if is_whole(definitions) and descends(definitions, heights) { result is not none }
   }
 
+  claim if result is not none { has_distinct_codes(definitions) }
   claim if result is some(ordered) { is_in_order(ordered) and has_faults_first(ordered) }
   claim if result is some(ordered) {
     every drawn in ordered { definitions.has(drawn) }

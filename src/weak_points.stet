@@ -40,3 +40,21 @@ pub fn defeats_by(logic: Logic, fault: Int) -> List<Defeat> {
 
   defeats
 }
+
+// Whether `branches` has just those in which the fault takes out two or more backups, each once.
+pub spec fn lists_defeats(logic: Logic, fault: Int, branches: [Int]) -> Bool {
+  (every branch in branches { backups_lost(logic, branch, fault).size >= 2 })
+    and (every branch in 0..logic.causes.size {
+      if backups_lost(logic, branch, fault).size >= 2 { branches.has(branch) }
+    })
+    and (every i in 1..branches.size { branches[i - 1] < branches[i] })
+}
+
+pub fn branches_defeated_by(logic: Logic, fault: Int) -> List<Int> {
+  claim lists_defeats(logic, fault, result)
+
+  defeats = defeats_by(logic, fault)
+  branches = defeats.map(defeat => defeat.branch)
+  prove every at in 0..defeats.size { branches.has(defeats[at].branch) }
+  branches
+}
