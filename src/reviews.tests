@@ -1,0 +1,307 @@
+// Runs whole reviews on the server and on a plain model. The model remembers each analysis, and
+// marks it at each edit, where the server works all that out from revisions.
+import json { Json }
+import keys
+import server/scenarios { TestClient, kill, start }
+import ./drawings { all_of, any_of, fault, minimal_cut_sets, reached }
+import ./helpers {
+  admin, analyze, draw, draw_tree, new_engineer, new_reviewer, post_signature, safeguard, test_keys,
+  with_server,
+}
+import ./logic { Definition, Kind }
+
+with scenarios
+with Keys, keys.KeyChecks = test_keys()
+
+// ## Actions
+
+type Event = left | right
+type Fault = a | b | c
+type Branch = left | right | shared
+type Code = a | b | c | left | right | shared
+type Back = Int where 0 <= it <= 2  // counts back from the newest analysis
+
+type Change =
+  | redraw(Branch, Bool, Fault)  // as all-of, or else any-of
+  | retitle(Code)
+  | make_fault(Code)
+  | make_branch(Fault, Code)  // which may close a cycle
+
+type Editor = owner | other_team | out_of_date
+
+type Action =
+  | run(Event)
+  | attach(Back, Fault)
+  | sign(Back)
+  | address_and_sign(Back)
+  | revise(Change)
+  | revise_as(Editor, Change)
+  | hand_over(Code)
+  | swap_teams
+  | crash
+
+type Actions = List<Action> where it.size <= 16
+
+// ## The model
+
+// A revision, as the API shows it.
+data Version is Json {
+  code: Text,
+  revision: Int,
+  title: Text,
+  kind: Kind,
+  inputs: List<Text>,
+  author_id: Int,
+}
+
+data Remembered {
+  event: Text,
+  causes: List<Version>,
+  singles: List<Text>,
+  safeguarded: List<Text> = [],
+  edits: List<Version> = [],
+  is_signed: Bool = false,
+}
+
+// Engineer 0 begins in team 0, and engineer 1 in team 1. Their ids count from 2, and teams' from 1.
+data World {
+  engineers: List<TestClient>,
+  rita: TestClient,
+  catalog: Map<Text, Version> = Map(),
+  team_of: Map<Text, Int> = Map(),
+  are_swapped: Bool = false,
+  analyses: List<Remembered> = [],
+}
+
+fn path_of(at: Int) -> Text { "/analyses/{at + 1}" }
+
+fn World.at(self, back: Back) -> Int { max(@analyses.size - 1 - back, 0) }
+
+fn World.drawn(self) -> List<Definition> {
+  @catalog.map((code, each) => Definition { code, kind: each.kind, inputs: each.inputs })
+}
+
+fn World.status(self, at: Int) -> Text {
+  one = @analyses[at]
+  if not one.is_signed {
+    return if one.edits.is_empty() { "open" } else { "outdated" }
+  }
+
+  if @analyses[at + 1..].any(later => later.is_signed and later.event == one.event) {
+    return "superseded"
+  }
+
+  if one.edits.is_empty() { "signed" } else { "reopened" }
+}
+
+fn Remembered.find(self, code: Str) -> Version? { @causes.first_where(each => each.code == code) }
+
+fn Remembered.bare_singles(self) -> List<Text> {
+  @singles.filter(code => not @safeguarded.has(code))
+}
+
+// ## Steps, each taken on both the server and the model
+
+// Two trees share the branch "shared", and each has causes of both teams.
+fn new_world() -> World {
+  var world = World {
+    engineers: [new_engineer("ann"), new_engineer("bo")],
+    rita: new_reviewer("rita"),
+  }
+
+  for (team, drawn) in [
+    (0, fault("a")),
+    (0, fault("b")),
+    (1, fault("c")),
+    (1, all_of("shared", ["a", "b"])),
+    (0, any_of("left", ["c", "shared"])),
+    (1, all_of("right", ["a", "shared"])),
+  ] {
+    Definition { code, kind, inputs } = drawn
+    if Event.from_name(code) is none {
+      draw(world.engineers[team], [drawn])
+    } else {
+      draw_tree(world.engineers[team], [drawn])
+    }
+
+    world.team_of[code] = team
+    world.catalog[code] = Version {
+      code,
+      revision: 1,
+      title: "About {code}",
+      kind,
+      inputs,
+      author_id: team + 2,
+    }
+  }
+
+  world
+}
+
+fn World.run(edit self, event: Str) {
+  expect analyze(@engineers[0], event) == path_of(@analyses.size)
+  singles = minimal_cut_sets(@drawn(), event).filter(set => set.size == 1).map(set => copy set[0])
+  causes = reached(@drawn(), event).map(code => copy @catalog[code])
+  @analyses.push(Remembered { event, causes, singles })
+}
+
+fn World.attach(edit self, at: Int, code: Str) {
+  status = safeguard(@rita, path_of(at), code).status()
+  if @status(at) != "open" {
+    expect status == 409
+  } else if @analyses[at].find(code)?.kind != some(:fault) {
+    expect status == 400
+  } else {
+    expect status == 201
+    @analyses[at].safeguarded.push(code)
+  }
+}
+
+fn World.sign(edit self, at: Int) {
+  may_sign = @status(at) == "open" and @analyses[at].bare_singles().is_empty()
+  expect post_signature(@rita, path_of(at)).status() == if may_sign { 201 } else { 409 }
+  if may_sign { @analyses[at].is_signed = true }
+}
+
+// The cause as the change would leave it, still with its current revision and author.
+fn World.changed(self, change: Change) -> Version {
+  match change {
+    :redraw(branch, is_all_of, input) => {
+      var inputs: List<Text> = [input.name]
+      inputs.push_unique(if branch == :shared { "b" } else { "shared" })
+      kind: Kind = if is_all_of { :all_of } else { :any_of }
+      Version { ..@catalog[branch.name], kind, inputs: inputs.sorted() }
+    }
+    :retitle(code) => Version { ..@catalog[code.name], title: "{@catalog[code.name].title}!" }
+    :make_fault(code) => Version { ..@catalog[code.name], kind: :fault, inputs: [] }
+    :make_branch(code, input) => Version {
+      ..@catalog[code.name],
+      kind: :any_of,
+      inputs: [input.name],
+    }
+  }
+}
+
+fn World.revise(edit self, editor: Editor, change: Change) {
+  new = @changed(change)
+  owner = if @are_swapped { 1 - @team_of[new.code] } else { @team_of[new.code] }
+  body = json.object()
+    .put("revision", if editor == :out_of_date { new.revision - 1 } else { new.revision })
+    .put("title", new.title)
+    .put("kind", new.kind)
+    .put("inputs", new.inputs)
+  engineer = @engineers[if editor == :other_team { 1 - owner } else { owner }]
+  reply = engineer.put("/causes/{new.code}", body.finish())
+
+  if editor == :other_team {
+    expect reply.status() == 403 and reply.text_at("code") == "other_team"
+  } else if editor == :out_of_date {
+    expect reply.status() == 409 and reply.text_at("code") == "stale_revision"
+  } else if new.inputs.any(input => reached(@drawn(), input).has(new.code)) {
+    expect reply.status() == 409 and reply.text_at("code") == "cycle"
+  } else {
+    reopened = if new == @catalog[new.code] {
+      List<Int>()
+    } else {
+      @record(Version { ..new, revision: new.revision + 1, author_id: owner + 2 })
+    }
+
+    expect reply.status() == 200 and reply.json_at("reopened") == json.encode(reopened)
+  }
+
+  expect json.decode<Version>(@rita.get("/causes/{new.code}").body) == @catalog[new.code]
+}
+
+// Returns the ids of the analyses that were signed before the edit, and are reopened after it.
+fn World.record(edit self, saved: Version) -> List<Int> {
+  @catalog[saved.code] = saved
+  var reopened = List<Int>()
+  for at in 0..@analyses.size {
+    before = @status(at)
+    if @analyses[at].find(saved.code) is not none { @analyses[at].edits.push(saved) }
+    if before == "signed" and @status(at) == "reopened" { reopened.push(at + 1) }
+  }
+
+  reopened
+}
+
+fn World.act(edit self, action: Action) {
+  match action {
+    :run(event) => @run(event.name)
+    :attach(back, target) => @attach(@at(back), target.name)
+    :sign(back) => @sign(@at(back))
+    :address_and_sign(back) => {
+      for code in @analyses[@at(back)].bare_singles() { @attach(@at(back), code) }
+      @sign(@at(back))
+    }
+    :revise(change) => @revise(:owner, change)
+    :revise_as(editor, change) => @revise(editor, change)
+    :hand_over(code) => {
+      @team_of[code.name] = 1 - @team_of[code.name]
+      expect admin().put("/causes/{code}/team", team_body(@team_of[code.name])).status() == 200
+    }
+    :swap_teams => {
+      @are_swapped = not @are_swapped
+      for engineer in 0..2 {
+        body = team_body(if @are_swapped { 1 - engineer } else { engineer })
+        expect admin().put("/accounts/{engineer + 2}/team", body).status() == 200
+      }
+    }
+    :crash => {
+      kill()
+      start([])
+    }
+  }
+
+  for at in 0..@analyses.size {
+    expect @rita.get(path_of(at)).text_at("status") == @status(at)
+  }
+}
+
+fn team_body(team: Int) -> Text { json.object().put("team_id", team + 1).finish() }
+
+// ## What the server shows
+
+data Listed is Json { id: Int }
+data Single is Json { fault: Text, is_addressed: Bool }
+
+fn World.items<T: Json + Owned>(self, path: Str) -> List<T> {
+  json.decode<List<T>>(@rita.get(path).json_at("items"))
+}
+
+fn World.expect_listed(self, filter: Str, fits: fn(Int) -> Bool) {
+  expected = List.filled_by(@analyses.size, at => at).filter(fits).map(at => Listed { id: at + 1 })
+  expect @items<Listed>("/analyses?{filter}") == expected.reversed()
+}
+
+fn World.expect_records(self) {
+  for at, one in @analyses {
+    path = path_of(at)
+    expect @items<Version>("{path}/causes") == one.causes
+    expect @items<Version>("{path}/edits") == one.edits
+    expect @items<Single>("{path}/singles")
+      == one.singles.map(code => Single { fault: code, is_addressed: one.safeguarded.has(code) })
+  }
+
+  for status in ["open", "outdated", "signed", "reopened", "superseded"] {
+    @expect_listed("status={status}", at => @status(at) == status)
+  }
+
+  @expect_listed("event=left", at => @analyses[at].event == "left")
+  @expect_listed("cause=c", at => @analyses[at].find("c") is not none)
+}
+
+// Few random reviews get as far as a signature, so some begin with both trees signed.
+test "the server agrees with a plain model of a review" (begins_signed: Bool, actions: Actions) {
+  set_time_limit(120s)
+  with_server(() => {
+    var world = new_world()
+    for event in Event.all {
+      world.act(:run(event))
+      if begins_signed { world.act(:address_and_sign(0)) }
+    }
+
+    for action in actions { world.act(action) }
+    world.expect_records()
+  })
+}
