@@ -5,7 +5,7 @@ import keys
 import server/scenarios { TestClient, kill, start }
 import ./drawings { all_of, any_of, fault, minimal_cut_sets, reached }
 import ./helpers {
-  admin, analyze, draw, draw_tree, new_engineer, new_reviewer, post_signature, safeguard, test_keys,
+  admin, analyze, draw, draw_tree, new_engineer, new_reviewer, post_signature, test_keys,
   with_server,
 }
 import ./logic { Definition, Kind }
@@ -19,6 +19,7 @@ type Event = left | right
 type Fault = a | b | c
 type Branch = left | right | shared
 type Code = a | b | c | left | right | shared
+type Wording = usual | other
 type Back = Int where 0 <= it <= 2  // counts back from the newest analysis
 
 type Change =
@@ -31,7 +32,10 @@ type Editor = owner | other_team | out_of_date
 
 type Action =
   | run(Event)
-  | attach(Back, Fault)
+  | attach(Back, Fault, Wording)
+  | remove(Back, u8)
+  | copy_over(Back, Back)  // into the first, from the second
+  | rerun_and_copy(Back)
   | sign(Back)
   | address_and_sign(Back)
   | revise(Change)
@@ -54,11 +58,18 @@ data Version is Json {
   author_id: Int,
 }
 
+data Safeguard is Json {
+  fault: Text,
+  description: Text,
+  reviewer_id: Int,
+  copied_from: Int? = none,
+}
+
 data Remembered {
   event: Text,
   causes: List<Version>,
   singles: List<Text>,
-  safeguarded: List<Text> = [],
+  safeguards: List<Safeguard> = [],
   edits: List<Version> = [],
   is_signed: Bool = false,
 }
@@ -66,7 +77,8 @@ data Remembered {
 // Engineer 0 begins in team 0, and engineer 1 in team 1. Their ids count from 2, and teams' from 1.
 data World {
   engineers: List<TestClient>,
-  rita: TestClient,
+  rita: TestClient,  // account 4, who attaches and signs
+  sam: TestClient,   // account 5, who removes and copies
   catalog: Map<Text, Version> = Map(),
   team_of: Map<Text, Int> = Map(),
   are_swapped: Bool = false,
@@ -96,8 +108,18 @@ fn World.status(self, at: Int) -> Text {
 
 fn Remembered.find(self, code: Str) -> Version? { @causes.first_where(each => each.code == code) }
 
-fn Remembered.bare_singles(self) -> List<Text> {
-  @singles.filter(code => not @safeguarded.has(code))
+fn Remembered.guards(self, code: Str) -> Bool { @safeguards.any(each => each.fault == code) }
+
+fn Remembered.bare_singles(self) -> List<Text> { @singles.filter(code => not @guards(code)) }
+
+fn still_applies(safeguard: Safeguard, source: Remembered, target: Remembered) -> Bool {
+  code = safeguard.fault
+  has_left = target.find(code) is none
+  was_edited = source.edits.any(each => each.code == code)
+  has_become_single = target.singles.has(code) and not source.singles.has(code)
+  is_there =
+    target.safeguards.any(each => each.fault == code and each.description == safeguard.description)
+  not (has_left or was_edited or has_become_single or is_there)
 }
 
 // ## Steps, each taken on both the server and the model
@@ -107,6 +129,7 @@ fn new_world() -> World {
   var world = World {
     engineers: [new_engineer("ann"), new_engineer("bo")],
     rita: new_reviewer("rita"),
+    sam: new_reviewer("sam"),
   }
 
   for (team, drawn) in [
@@ -145,15 +168,43 @@ fn World.run(edit self, event: Str) {
   @analyses.push(Remembered { event, causes, singles })
 }
 
-fn World.attach(edit self, at: Int, code: Str) {
-  status = safeguard(@rita, path_of(at), code).status()
+fn World.attach(edit self, at: Int, code: Str, wording: Wording) {
+  new = Safeguard { fault: code, description: "The {wording} safeguard", reviewer_id: 4 }
+  body = json.object().put("fault", new.fault).put("description", new.description).finish()
+  status = @rita.post("{path_of(at)}/safeguards", body).status()
   if @status(at) != "open" {
     expect status == 409
   } else if @analyses[at].find(code)?.kind != some(:fault) {
     expect status == 400
   } else {
     expect status == 201
-    @analyses[at].safeguarded.push(code)
+    @analyses[at].safeguards.push(new)
+  }
+}
+
+fn World.remove(edit self, at: Int, pick: u8) {
+  if @analyses[at].safeguards.is_empty() { return }
+  index = Int(pick) % @analyses[at].safeguards.size
+  id = @sam.get("{path_of(at)}/safeguards").int_at("items.{index}.id")
+  is_open = @status(at) == "open"
+  expect @sam.delete("{path_of(at)}/safeguards/{id}").status() == if is_open { 204 } else { 409 }
+  if is_open { _ = @analyses[at].safeguards.remove(index) }
+}
+
+fn World.copy_over(edit self, at: Int, from: Int) {
+  body = json.object().put("from_analysis", from + 1).finish()
+  reply = @sam.post("{path_of(at)}/safeguards/copies", body)
+  (source, target) = (copy @analyses[from], copy @analyses[at])
+  if @status(at) != "open" {
+    expect reply.status() == 409
+  } else if from == at or source.event != target.event {
+    expect reply.status() == 400
+  } else {
+    copies = source.safeguards.filter(each => still_applies(each, source, target))
+    expect reply.int_at("copied") == copies.size
+    for each in copies {
+      @analyses[at].safeguards.push(Safeguard { ..each, reviewer_id: 5, copied_from: from + 1 })
+    }
   }
 }
 
@@ -228,10 +279,17 @@ fn World.record(edit self, saved: Version) -> List<Int> {
 fn World.act(edit self, action: Action) {
   match action {
     :run(event) => @run(event.name)
-    :attach(back, target) => @attach(@at(back), target.name)
+    :attach(back, target, wording) => @attach(@at(back), target.name, wording)
+    :remove(back, pick) => @remove(@at(back), pick)
+    :copy_over(into, from) => @copy_over(@at(into), @at(from))
+    :rerun_and_copy(back) => {
+      from = @at(back)
+      @run(copy @analyses[from].event)
+      @copy_over(@at(0), from)
+    }
     :sign(back) => @sign(@at(back))
     :address_and_sign(back) => {
-      for code in @analyses[@at(back)].bare_singles() { @attach(@at(back), code) }
+      for code in @analyses[@at(back)].bare_singles() { @attach(@at(back), code, :usual) }
       @sign(@at(back))
     }
     :revise(change) => @revise(:owner, change)
@@ -279,8 +337,9 @@ fn World.expect_records(self) {
     path = path_of(at)
     expect @items<Version>("{path}/causes") == one.causes
     expect @items<Version>("{path}/edits") == one.edits
+    expect @items<Safeguard>("{path}/safeguards") == one.safeguards
     expect @items<Single>("{path}/singles")
-      == one.singles.map(code => Single { fault: code, is_addressed: one.safeguarded.has(code) })
+      == one.singles.map(code => Single { fault: code, is_addressed: one.guards(code) })
   }
 
   for status in ["open", "outdated", "signed", "reopened", "superseded"] {
@@ -291,17 +350,53 @@ fn World.expect_records(self) {
   @expect_listed("cause=c", at => @analyses[at].find("c") is not none)
 }
 
-// Few random reviews get as far as a signature, so some begin with both trees signed.
-test "the server agrees with a plain model of a review" (begins_signed: Bool, actions: Actions) {
+// Few random reviews get as far as a safeguard or a signature, so some begin there.
+type Beginning = bare | safeguarded | signed
+
+test "the server agrees with a plain model of a review" (beginning: Beginning, actions: Actions) {
   set_time_limit(120s)
   with_server(() => {
     var world = new_world()
     for event in Event.all {
       world.act(:run(event))
-      if begins_signed { world.act(:address_and_sign(0)) }
+      if beginning != :bare {
+        for target in Fault.all { world.act(:attach(0, target, :usual)) }
+      }
+
+      if beginning == :signed { world.act(:sign(0)) }
     }
 
     for action in actions { world.act(action) }
+    world.expect_records()
+  })
+}
+
+// What can happen to "left" between two analyses. At first c is a single fault, and a pairs with b.
+const histories: List<List<Change>> = [
+  [],
+  [:retitle(:left)],  // No fault is edited.
+  [:retitle(:a), :retitle(:c)],
+  [:make_branch(:c, :a)],                   // c is no longer a fault, and a becomes a single.
+  [:make_branch(:b, :c), :make_fault(:b)],  // An edit is undone.
+  [:redraw(:shared, false, :a)],            // a and b become singles.
+  [:redraw(:left, true, :c)],               // c is no longer a single.
+  [:make_fault(:shared)],                   // a and b leave the tree.
+  [:redraw(:left, false, :b)],              // c leaves it, and b becomes a single.
+]
+
+test "each kind of edit leaves the right safeguards to copy" {
+  history = histories[each(0..histories.size)]
+  present = each(Wording.all)
+  with_server(() => {
+    var world = new_world()
+    world.act(:run(:left))
+    for target in Fault.all { world.act(:attach(0, target, :usual)) }
+    world.act(:sign(0))
+    for change in history { world.act(:revise(change)) }
+
+    world.act(:run(:left))
+    world.act(:attach(0, :b, present))
+    for action in [Action.copy_over(0, 1), :copy_over(0, 1), :sign(0)] { world.act(action) }
     world.expect_records()
   })
 }
