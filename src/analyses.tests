@@ -120,3 +120,23 @@ test "if an edit races a signature, the signature is refused or the edit reports
     expect outcome is (201, "[1]", "reopened") | (409, "[]", "outdated")
   })
 }
+
+test "if an edit races an analysis, that has the new logic or is outdated" {
+  editor = each(0, 1)
+  with_server(() => {
+    (ann, rita) = (new_engineer("ann"), new_reviewer("rita"))
+    draw_tree(ann, [fault("a"), fault("b"), all_of("top", ["a", "b"])])
+    statuses = simulate(only: [], () => tasks.map_index(2, i => {
+      if i == editor {
+        put_cause(ann, 1, any_of("top", ["a", "b"])).status()
+      } else {
+        rita.post("/trees/top/analyses", "").status()
+      }
+    }))
+
+    expect statuses.sorted() == [200, 201]
+    analysis = rita.get("/analyses/{rita.get("/analyses").int_at("items.0.id")}")
+    expect (analysis.text_at("status"), analysis.int_at("single_count")) is ("open", 2)
+      | ("outdated", 0)
+  })
+}

@@ -119,3 +119,22 @@ test "two teams can't close a cycle between them at the same time" {
     expect replies.map(reply => reply.status()).sorted() == [200, 409]
   })
 }
+
+test "if an edit races a handover, it's saved before the handover or refused" {
+  editor = each(0, 1)
+  with_server(() => {
+    (ann, _) = (new_engineer("ann"), new_engineer("bo"))
+    draw(ann, brakes())
+    replies = simulate(only: [], () => tasks.map_index(2, i => {
+      if i == editor {
+        put_cause(ann, 1, fault("main-brake"))
+      } else {
+        admin().put("/causes/main-brake/team", `{"team_id":2}`)
+      }
+    }))
+
+    handed_over = replies[1 - editor]
+    expect (replies[editor].status(), handed_over.int_at("revision")) is (200, 2) | (403, 1)
+    expect ann.get("/causes/main-brake").body == handed_over.body
+  })
+}

@@ -1,9 +1,10 @@
 import keys
+import tasks
 import server/scenarios
 import ./drawings { all_of, any_of, brakes, fault }
 import ./helpers {
-  admin, analyze, draw, draw_tree, new_engineer, new_reviewer, put_cause, safeguard, test_keys,
-  with_server,
+  admin, analyze, draw, draw_tree, new_engineer, new_reviewer, post_signature, put_cause, safeguard,
+  test_keys, with_server,
 }
 
 with scenarios
@@ -85,5 +86,44 @@ test "safeguards are copied only into an open analysis, from another of the same
     expect put_cause(ann, 1, fault("dark")).status() == 200
     expect rita.post("{path}/safeguards/copies", `{"from_analysis":3}`).text_at("code")
       == "not_open"
+  })
+}
+
+test "if three reviewers copy at the same time, each safeguard is copied once" {
+  with_server(() => {
+    ann = new_engineer("ann")
+    reviewers = ["rita", "sam", "tom"].map(name => new_reviewer(name))
+    draw_tree(ann, brakes())
+    (earlier, path) = (analyze(ann, "arm-drops"), analyze(ann, "arm-drops"))
+    for code in ["power", "pad-worn"] {
+      expect safeguard(reviewers[0], earlier, code).status() == 201
+    }
+
+    copied = simulate(only: [], () => tasks.map(reviewers, reviewer => {
+      reviewer.post("{path}/safeguards/copies", `{"from_analysis":1}`).int_at("copied")
+    }))
+
+    expect copied.sorted() == [0, 0, 2]
+    expect ann.get("{path}/safeguards").int_at("items.size") == 2
+  })
+}
+
+test "if a copy races a signature, it's saved before the signature or refused" {
+  signer = each(0, 1)
+  with_server(() => {
+    (ann, rita, sam) = (new_engineer("ann"), new_reviewer("rita"), new_reviewer("sam"))
+    draw_tree(ann, [fault("a"), fault("b"), all_of("top", ["a", "b"])])
+    (earlier, path) = (analyze(ann, "top"), analyze(ann, "top"))
+    expect safeguard(rita, earlier, "a").status() == 201
+    statuses = simulate(only: [], () => tasks.map_index(2, i => {
+      if i == signer {
+        post_signature(rita, path).status()
+      } else {
+        sam.post("{path}/safeguards/copies", `{"from_analysis":1}`).status()
+      }
+    }))
+
+    saved = ann.get("{path}/safeguards").int_at("items.size")
+    expect (statuses[signer], statuses[1 - signer], saved) is (201, 200, 1) | (201, 409, 0)
   })
 }
