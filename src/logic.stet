@@ -96,6 +96,7 @@ pub fn link(ordered: [Definition]) -> Logic? {
       0 <= position < at and causes[position].code == code
     }
 
+    // Every earlier cause can be looked up, so a list that's in order is never refused.
     invariant every i in 0..at { positions.get(causes[i].code) == some(i) }
 
     if positions.has(drawn.code) { return none }

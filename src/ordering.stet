@@ -159,7 +159,6 @@ fn Order.place(edit self, catalog: Catalog, code: Str, levels: Size) -> Bool {
   drawn = catalog.get(code) else return false
   for at, input in drawn.inputs {
     invariant @is_from(catalog)
-    invariant every earlier in (old @placed) { @placed.has(earlier) }
     invariant every done in 0..at { @placed.has(drawn.inputs[done]) }
 
     // allow(deep-input): it goes no deeper than the tree has causes, and an analysis limits those.

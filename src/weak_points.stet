@@ -53,8 +53,5 @@ pub spec fn lists_defeats(logic: Logic, fault: Int, branches: [Int]) -> Bool {
 pub fn branches_defeated_by(logic: Logic, fault: Int) -> List<Int> {
   claim lists_defeats(logic, fault, result)
 
-  defeats = defeats_by(logic, fault)
-  branches = defeats.map(defeat => defeat.branch)
-  prove every at in 0..defeats.size { branches.has(defeats[at].branch) }
-  branches
+  defeats_by(logic, fault).map(defeat => defeat.branch)
 }
