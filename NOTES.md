@@ -23,7 +23,7 @@
 - An edit isn't refused for making some tree too large. Analyzing that tree is, with 422, and no partial result is saved.
 - A safeguard belongs to one basic fault in one analysis. Pairs and weak points may have safeguards on their faults, but don't need them for a signature.
 - Safeguards can only be changed while the analysis is open, and then by any reviewer.
-- A new analysis starts with no safeguards. A copy leaves out those whose fault has been edited, has left the tree or has become sufficient alone, and those that are there already. The reviewer who copies one is recorded as its author.
+- A new analysis starts with no safeguards. A copy leaves out those whose fault has been edited (even if that was undone), has left the tree or has become sufficient alone, and those that are there already, with the same fault and description. The reviewer who copies one is recorded as its author.
 - An analysis has one signature, which can't be withdrawn. To correct one, sign a new analysis of the tree.
 - An account's role never changes, and an engineer is in exactly one team. An admin can't edit or sign, but can issue any account's token, and so has to be trusted.
 - ADMIN_TOKEN signs in as account 1. Only changing the setting revokes it.

@@ -73,19 +73,28 @@ An analysis is `open` until it's `signed`. An edit to any cause in it makes an o
 A tree can be analyzed if it has at most 3,000 causes and 20,000 links. The largest, with over four million pairs, takes about 5 seconds and 120 MB.
 
 ## What's proved, and what isn't
-**Proved,** for every tree that is given to the expansion (src/logic.stet, src/expansion.stet and src/weak_points.stet):
-- Every single fault and pair that it finds triggers the event, none is missed, and no pair contains a fault that is sufficient alone.
-- A code is one cause however many branches reach it, and each cause has the kind and the inputs that its definition gives.
-- For each fault, it finds exactly the all-of branches in which that fault alone brings about two or more inputs, and those inputs.
+**Proved,** for every tree that is given to the expansion (src/ordering.stet, src/logic.stet, src/expansion.stet and src/weak_points.stet):
+- Every whole tree with no cycle is accepted, in whatever order its causes are read, as long as the stack holds its depth.
+- No cause is lost or made up. A code is one cause however many branches reach it, and each cause has the kind and the inputs that its definition gives.
+- Every single fault and pair that it finds triggers the event, none is missed, and no pair contains a fault that is sufficient alone. Each pair is found once, under the code that sorts first.
+- For each fault, it finds exactly the all-of branches in which that fault alone brings about two or more inputs, each branch once, and those inputs.
 
-It's also proved that signing is cleared exactly when the analysis is open and each of its single faults has a safeguard (src/clearance.stet). Reading those facts from the database is only tested.
+**Proved,** between the database's statements:
+- An analysis has exactly one finding for each cause that was read, with the revision that was read and that cause's own results. Saving it sends all of those findings, unchanged, under the new analysis's id (src/running.stet).
+- The inputs that are accepted for a branch include all that were given, and none twice, so one input can't pass for two backups (src/causes.stet).
+- Signing is cleared exactly when the analysis is open and each of its single faults has a safeguard (src/clearance.stet).
 
-**Checked by the database at each commit** (src/database.stet):
+The proofs stop at SQL. They don't say which rows a statement reads or writes, that a stored tree is whole and has no cycle, or what a route replies.
+
+**Checked by the database at each commit** (src/database.stet), with a test that tries to break each rule:
 - A signed analysis has a safeguard for every single fault, and its logic was current when it was signed.
-- Revisions, results and signatures can't be changed or deleted, and a signed analysis can't gain, lose or change a safeguard.
+- An analysis can only be signed if it has a finding for its event and for each input in its tree, has none for a cause that's neither, and has counts that match its findings. The database doesn't check that the findings are right.
+- Revisions, results and signatures can't be changed or deleted, and a signed analysis can't gain a finding, or gain, lose or change a safeguard.
 
 **Only tested:**
-- Reading a tree from the database, putting its causes in order, and saving and showing the results. Generated trees are compared with a textbook model, both in memory and through the API.
-- An analysis's status, including which edits reopen it. Generated reviews, with restarts, are compared with a plain model.
-- Roles, teams, copying safeguards, and refusing cycles and stale edits. So are races between two edits, and between a signature and an edit or a safeguard's removal.
-- The largest trees, which the scripts in test/ run through the built program.
+- Reading a tree from the database, storing the findings, and showing them. Generated trees are compared with a textbook model, both in memory and through the API, down to the counts and each weak point's backups.
+- Reading the facts that a signature is cleared on.
+- An analysis's status, an edit's `reopened` list, an analysis's `/edits`, and which safeguards are copied. Generated reviews are compared with a plain model. They have two teams, edits to faults and branches, handovers, safeguards that are attached, removed and copied, and restarts. A copy is also tried after each kind of edit.
+- Roles, teams, and refusing cycles and stale edits.
+- Races: of an edit with another edit, a handover, an analysis or a signature, of a signature with a safeguard's removal or a copy, and of copies with each other.
+- The largest and the deepest trees, which the scripts in test/ run through the built program.
