@@ -32,6 +32,17 @@ test "an analysis is signed only once each single fault has a safeguard" {
   })
 }
 
+test "a safeguard that nobody can see doesn't clear a signature" {
+  with_server(() => {
+    (ann, rita) = (new_engineer("ann"), new_reviewer("rita"))
+    draw_tree(ann, [fault("fire")])
+    path = analyze(ann, "fire")
+    zero_width_space = `{"fault":"fire","description":"\u200b"}`
+    expect rita.post("{path}/safeguards", zero_width_space).status() == 400
+    expect post_signature(rita, path).text_at("code") == "unaddressed_faults"
+  })
+}
+
 test "a pair needs no safeguard" {
   with_server(() => {
     (ann, rita) = (new_engineer("ann"), new_reviewer("rita"))
