@@ -1,8 +1,10 @@
 // Tests of every route at once.
+import json
 import keys
+import unicode
 import server/access_test { Customer }
 import server/request_search
-import server/scenarios
+import server/scenarios { TestClient }
 import ./drawings { all_of, any_of, fault }
 import ./helpers {
   admin, analyze, analyze_and_sign, draw, draw_tree, new_engineer, new_reviewer, put_cause,
@@ -47,4 +49,72 @@ test "each route refuses the roles that it isn't for" {
 test "no sequence of requests breaks a rule or gets a 500" (seed: request_search.Seed) {
   set_time_limit(5m)
   request_search.run(with_server, seed, set_up)
+}
+
+// ## Text that people write
+
+// The first and last of each range of characters that leave no mark on a page.
+fn invisible_chars() -> List<Text> {
+  var codes: List<Int> = [0x2800]  // the blank braille pattern
+  for property in ["White_Space", "Control", "Format", "Default_Ignorable_Code_Point"] {
+    codes.append(unicode.property_ranges(property) else panic("it's one of Unicode's properties"))
+  }
+
+  codes.map(code => "{Char.of(u32(code)) else panic("none is a surrogate")}")
+}
+
+// Sends `text` to each field that takes a person's words. Returns the replies' statuses.
+fn write_everywhere(ann: TestClient, rita: TestClient, text: Str) -> List<Int> {
+  code = "fault-{ann.get("/causes").int_at("items.size")}"
+  path = analyze(rita, "fire")
+  revision = ann.get("/causes/fire").int_at("revision")
+  [
+    admin().post("/teams", json.object().put("name", text).finish()),
+    admin().post("/accounts", json.object().put("name", text).put("role", "reviewer").finish()),
+    rita.post(
+      "{path}/safeguards",
+      json.object().put("description", text).put("fault", "fire").finish(),
+    ),
+    rita.post("{path}/signature", json.object().put("statement", text).finish()),
+    ann.post(
+      "/causes",
+      json.object().put("title", text).put("kind", "fault").put("code", code).finish(),
+    ),
+    ann.put(
+      "/causes/fire",
+      json.object().put("title", text).put("kind", "fault").put("revision", revision).finish(),
+    ),
+  ].map(reply => reply.status())
+}
+
+test "no field takes text that can't be seen" {
+  set_time_limit(120s)
+  with_server(() => {
+    (ann, rita) = (new_engineer("ann"), new_reviewer("rita"))
+    draw_tree(ann, [fault("fire")])
+    for char in invisible_chars() {
+      expect write_everywhere(ann, rita, "{char} {char}") == [400, 400, 400, 400, 400, 400]
+    }
+  })
+}
+
+test "every field takes words in any script, even beside characters that can't be seen" {
+  with_server(() => {
+    (ann, rita) = (new_engineer("ann"), new_reviewer("rita"))
+    draw_tree(ann, [fault("fire")])
+    for text in [
+      "7",
+      "?",
+      "±",
+      "保険",
+      "e\u{301}",
+      "\u{200f}נתיך",
+      "फ़्यूज़",
+      "⠋",
+      "⚠\u{fe0f}",
+      "\n\u{200b}a",
+    ] {
+      expect write_everywhere(ann, rita, text) == [201, 201, 201, 201, 201, 200]
+    }
+  })
 }
