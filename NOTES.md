@@ -27,4 +27,4 @@
 - An analysis has one signature, which can't be withdrawn. To correct one, sign a new analysis of the tree.
 - An account's role never changes, and an engineer is in exactly one team. An admin can't edit or sign, but can issue any account's token, and so has to be trusted.
 - ADMIN_TOKEN signs in as account 1. Only changing the setting revokes it.
-- A name has up to 100 characters, a title 500, and a safeguard or a statement 4,000. None can be blank.
+- A name has up to 100 characters, a title 500, and a safeguard or a statement 4,000. Each needs a character that can be seen, so spaces, control characters and zero-width ones aren't enough.

@@ -95,6 +95,6 @@ The proofs stop at SQL. They don't say which rows a statement reads or writes, t
 - Reading a tree from the database, storing the findings, and showing them. Generated trees are compared with a textbook model, both in memory and through the API, down to the counts and each weak point's backups.
 - Reading the facts that a signature is cleared on.
 - An analysis's status, an edit's `reopened` list, an analysis's `/edits`, and which safeguards are copied. Generated reviews are compared with a plain model. They have two teams, edits to faults and branches, handovers, safeguards that are attached, removed and copied, and restarts. A copy is also tried after each kind of edit.
-- Roles, teams, and refusing cycles and stale edits.
+- Roles, teams, and refusing cycles, stale edits and blank text.
 - Races: of an edit with another edit, a handover, an analysis or a signature, of a signature with a safeguard's removal or a copy, and of copies with each other.
 - The largest and the deepest trees, which the scripts in test/ run through the built program.

@@ -8,6 +8,7 @@ import server/owned
 import server/row
 import server/verbs { Verbs }
 import ./access { Account, Role, Team }
+import ./words { Name }
 
 pub fn add_routes(edit router: http.Router<Text>) {
   router.read("GET /teams", list_teams)
@@ -20,8 +21,6 @@ pub fn add_routes(edit router: http.Router<Text>) {
   router.change("POST /accounts/:id/token", replace_token, key: :ignored)
   router.change("DELETE /accounts/:id/token", revoke_token)
 }
-
-type Name = Text where 1 <= it.char_count() <= 100 and not it.is_blank()
 
 fn list_teams(_: SignedIn<Text>, paging: owned.Wanted<100>) -> Page<Team> {
   db.page<Team>(access.teams(), "id", paging.page())

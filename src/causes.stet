@@ -13,6 +13,7 @@ import ./access { Causes, Engineer }
 import ./accounts
 import ./analyses
 import ./logic { Kind }
+import ./words { Title }
 
 pub fn add_routes(edit router: http.Router<Text>) {
   router.read("GET /causes", list_causes)
@@ -30,7 +31,6 @@ fn is_code(text: Str) -> Bool {
   1 <= text.size <= 64 and text.bytes.all(byte => byte is 'a'..='z' | '0'..='9' | '-')
 }
 
-type Title = Text where 1 <= it.char_count() <= 500 and not it.is_blank()
 type Inputs = List<Code> where it.size <= 3000
 
 // A cause as it is now, with who last edited it, and when.

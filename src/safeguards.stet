@@ -2,7 +2,6 @@
 import error
 import json { Json }
 import sql { Row }
-import unicode
 import server/db { Page, Tx }
 import server/http { Created, SignedIn }
 import server/owned
@@ -12,6 +11,7 @@ import server/verbs { Verbs }
 import ./access { Reviewer, Safeguards }
 import ./analyses
 import ./causes { Code }
+import ./words { Prose }
 
 pub fn add_routes(edit router: http.Router<Text>) {
   router.query("GET /analyses/:id/safeguards", list_safeguards)
@@ -43,11 +43,6 @@ fn list_safeguards(
   if filter.fault is some(fault) { rows = rows.where("fault = {fault}") }
   tx.page<Safeguard>(rows, "id", paging.page())
 }
-
-// A reviewer's own words. Spaces of any kind don't make a safeguard.
-pub type Prose = Text
-  where it.char_count() <= 4000 and not unicode.trim(it).is_empty(),
-    "must have 1 to 4000 characters, and can't be blank"
 
 data NewSafeguard is Json { fault: Code, description: Prose }
 

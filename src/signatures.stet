@@ -7,7 +7,7 @@ import server/verbs { Verbs }
 import ./access { Reviewer }
 import ./analyses { Analysis }
 import ./clearance { Review }
-import ./safeguards { Prose }
+import ./words { Prose }
 
 pub fn add_routes(edit router: http.Router<Text>) {
   router.change("POST /analyses/:id/signature", sign)
