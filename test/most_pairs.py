@@ -4,8 +4,10 @@
 Each of six branches splits the faults by a bit of their index, so almost every pair triggers.
 """
 import collections
+import concurrent.futures
+import uuid
 
-from served import MAX_CAUSES, MAX_LINKS, analyze, draw, engineer, reviewer, timed
+from served import MAX_CAUSES, MAX_LINKS, admin, analyze, draw, engineer, new_account, reviewer, timed
 
 faults = [draw(f"fault{i:04}") for i in range(MAX_CAUSES - 20)]
 splits = []
@@ -23,6 +25,14 @@ listed = timed("reading the pairs", lambda: sum(len(p["partners"]) for p in revi
 assert listed == expected
 assert len(list(reviewer.items(f"{path}/causes"))) == MAX_CAUSES
 reviewer.add(f"{path}/signature", statement="Reviewed")
+
+# Three reviewers analyze it at once, while an engineer adds causes that have nothing to do with it.
+reviewers = [new_account(admin, name=name, role="reviewer") for name in ("Sam", "Tom", "Una")]
+with concurrent.futures.ThreadPoolExecutor() as pool:
+    runs = [pool.submit(timed, "analyzing it again", lambda r=r: r.add(f"/trees/{event}/analyses")) for r in reviewers]
+    while not all(run.done() for run in runs):
+        draw(f"unrelated{uuid.uuid4().hex}")
+assert [(run.result()["status"], run.result()["pair_count"]) for run in runs] == [("open", expected)] * 3
 
 one_cause_more = draw("too-many-causes", "any_of", [event])
 one_link_more = draw("too-many-links", "any_of", splits + faults[: spare_links + 2])
