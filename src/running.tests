@@ -1,0 +1,106 @@
+// A large analysis takes seconds to save. If it conflicted with other writes, it would lose every
+// time on a busy server, or they would. So these tests hold up one write while another is made.
+import keys
+import tasks
+import server/db
+import server/scenarios { TestClient }
+import server/test_db
+import ./drawings { all_of, any_of, fault }
+import ./helpers {
+  admin, analyze, analyze_and_sign, draw_tree, new_engineer, new_reviewer, post_cause,
+  post_signature, put_cause, safeguard, test_keys, with_server,
+}
+
+with scenarios
+with Keys, keys.KeyChecks = test_keys()
+
+// A write by "ann" or "rita" stops at its first row, which names them, until `meanwhile` is done.
+// Returns how many times it was tried.
+fn count_tries(held_up: concurrent fn(), meanwhile: fn()) -> Int {
+  with db.Pool = db.new_pool(), db.Db = test_db.of_scene() {
+    db.transaction(tx => tx.execute(db.unchecked(count_rows)))
+    _ = tasks.all(
+      () => db.transaction_no_retry(tx => {
+        _ = tx.execute_and_count(db.unchecked("select from account where id in (2, 3) for update"))
+        _ = tasks.sleep(1s)
+        meanwhile()
+      }),
+      () => {
+        _ = tasks.sleep(500ms)
+        held_up()
+      },
+    )
+  }
+
+  test_db.rows("select last_value from tries where is_called")[0][0]?.to_int()
+    else panic("it's a number")
+}
+
+// A sequence also counts the rows that are rolled back.
+const count_rows: Sql = """
+  do $$ begin
+    create sequence tries;
+    create function count_try() returns trigger language plpgsql as
+      'begin perform nextval(''tries''); return new; end';
+    create trigger count_try before insert on analysis
+      for each row when (new.author_id in (2, 3)) execute function count_try();
+    create trigger count_try before insert on cause_revision
+      for each row when (new.author_id in (2, 3)) execute function count_try();
+    create trigger count_try before insert on safeguard
+      for each row when (new.reviewer_id in (2, 3)) execute function count_try();
+    create trigger count_try before insert on signature
+      for each row when (new.signer_id in (2, 3)) execute function count_try();
+  end $$
+  """
+
+data Pair { engineer: TestClient, reviewer: TestClient }
+
+type Write = run | add_cause | edit_cause | attach | sign
+
+fn Pair.write(self, write: Write) {
+  status = match write {
+    :run => @reviewer.post("/trees/top/analyses", "").status()
+    :add_cause => post_cause(@engineer, any_of("new", ["a"])).status()
+    :edit_cause => put_cause(@engineer, 1, any_of("top", ["a", "b"])).status()
+    :attach => safeguard(@reviewer, "/analyses/1", "a").status()
+    :sign => post_signature(@reviewer, "/analyses/1").status()
+  }
+
+  expect status == if write == :edit_cause { 200 } else { 201 }
+}
+
+// Returns ann and rita, and two others with the same rights. "top" has one analysis, which is open.
+fn set_up() -> (Pair, Pair) {
+  held = Pair { engineer: new_engineer("ann"), reviewer: new_reviewer("rita") }
+  free = Pair { engineer: new_engineer("bo"), reviewer: new_reviewer("sam") }
+  expect admin().put("/accounts/4/team", `{"team_id":1}`).status() == 200
+  draw_tree(free.engineer, [fault("a"), fault("b"), all_of("top", ["a", "b"])])
+  _ = analyze(free.reviewer, "top")
+  (held, free)
+}
+
+test "an analysis is saved at its first try, whatever is written meanwhile" {
+  write = each(Write.all)
+  with_server(() => {
+    (held, free) = set_up()
+    expect count_tries(() => held.write(:run), () => free.write(write)) == 1
+  })
+}
+
+test "any write is saved at its first try, though an analysis is saved meanwhile" {
+  write = each(Write.all)
+  with_server(() => {
+    (held, free) = set_up()
+    expect count_tries(() => held.write(write), () => free.write(:run)) == 1
+  })
+}
+
+test "an edit reports an analysis that was both run and signed while the edit was under way" {
+  with_server(() => {
+    (held, free) = set_up()
+    _ = count_tries(
+      () => expect put_cause(held.engineer, 1, any_of("top", ["a"])).json_at("reopened") == "[2]",
+      () => expect analyze_and_sign(free.reviewer, "top") == "/analyses/2",
+    )
+  })
+}
