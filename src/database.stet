@@ -190,5 +190,48 @@ pub Migrations is db.Schema {
           from finding where finding.analysis_id = new.analysis_id)
         """,
     ),
+    // As db_rules, these two made every new finding and every write to the catalog take turns,
+    // since they join tables that aren't tied to one analysis. The trigger only runs at a
+    // signature. It rewrites the tree's causes as they are, so that an overlapping edit runs again,
+    // and then sees the signature. It refuses with the code that db_rules uses.
+    db.step(
+      "check_signed_tree",
+      """
+        create function check_signed_tree() returns trigger
+        language plpgsql set search_path from current as $$
+        begin
+          perform from analysis where id = new.analysis_id for update;
+          update cause set revision = revision where code in (
+            select code from cause join finding using (code) where analysis_id = new.analysis_id
+            order by code for no key update of cause);
+
+          if exists (
+            select 1 from finding join cause using (code)
+            where analysis_id = new.analysis_id and cause.revision <> finding.revision)
+          then
+            raise sqlstate '23R01' using constraint = 'signed_logic_is_current',
+              message = 'the transaction would break the rule signed_logic_is_current';
+          end if;
+
+          if array(select code from finding where analysis_id = new.analysis_id order by code)
+            <> array(
+              select event from analysis where id = new.analysis_id
+              union
+              select unnest(inputs) collate "C" from finding join cause_revision using (code, revision)
+              where analysis_id = new.analysis_id
+              order by 1)
+          then
+            raise sqlstate '23R01' using constraint = 'signed_tree_is_whole',
+              message = 'the transaction would break the rule signed_tree_is_whole';
+          end if;
+
+          return null;
+        end $$;
+        create constraint trigger check_signed_tree after insert on signature
+          deferrable initially deferred for each row execute function check_signed_tree()
+        """,
+    ),
+    db_rules.drop("signed_logic_is_current"),
+    db_rules.drop("signed_tree_is_whole"),
   ]
 }
