@@ -21,6 +21,7 @@
 - An edit that changes nothing makes no revision and reopens nothing. Nor does handing a cause to another team.
 - Causes, trees, analyses, teams and accounts are never deleted.
 - An edit isn't refused for making some tree too large. Analyzing that tree is, with 422, and no partial result is saved.
+- Other writes can't keep a tree from being analyzed, and an analysis doesn't hold them up. If the tree is edited meanwhile, the analysis has the new logic or is outdated.
 - A safeguard belongs to one basic fault in one analysis. Pairs and weak points may have safeguards on their faults, but don't need them for a signature.
 - Safeguards can only be changed while the analysis is open, and then by any reviewer.
 - A new analysis starts with no safeguards. A copy leaves out those whose fault has been edited (even if that was undone), has left the tree or has become sufficient alone, and those that are there already, with the same fault and description. The reviewer who copies one is recorded as its author.

@@ -97,4 +97,5 @@ The proofs stop at SQL. They don't say which rows a statement reads or writes, t
 - An analysis's status, an edit's `reopened` list, an analysis's `/edits`, and which safeguards are copied. Generated reviews are compared with a plain model. They have two teams, edits to faults and branches, handovers, safeguards that are attached, removed and copied, and restarts. A copy is also tried after each kind of edit.
 - Roles, teams, and refusing cycles, stale edits and blank text.
 - Races: of an edit with another edit, a handover, an analysis or a signature, of a signature with a safeguard's removal or a copy, and of copies with each other.
-- The largest and the deepest trees, which the scripts in test/ run through the built program.
+- That saving an analysis conflicts with no other write.
+- The largest and the deepest trees, which the scripts in test/ run through the built program, also while causes are being added.

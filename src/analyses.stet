@@ -5,6 +5,7 @@ import sql { Row }
 import server/db { Page, Tx }
 import server/http { Created, SignedIn }
 import server/owned
+import server/repeats
 import server/row_ids { Id }
 import server/verbs { Verbs }
 import ./access { Analyses }
@@ -14,7 +15,7 @@ import ./running
 
 pub fn add_routes(edit router: http.Router<Text>) {
   router.with(http.Options { time_limit: 2m, cpu: 10s }, group => {
-    group.change_after("POST /trees/:event/analyses", expand_tree, add_analysis)
+    group.write("POST /trees/:event/analyses", add_analysis)
   })
 
   router.read("GET /analyses", list_analyses)
@@ -88,22 +89,41 @@ pub fn get_open(edit tx: Tx, id: Int) -> Analysis {
   analysis
 }
 
-fn expand_tree(
-  _: SignedIn<Text>,
-  take _key: http.CallKey,
-  request: http.Request,
-  event: Code,
-) -> running.Outcome {
-  running.compute(request, event)
+// Saving a large analysis takes seconds, and if it were serializable, it would lose to every write
+// that it overlaps. It needn't be, since it only adds rows, about revisions that never change. A
+// `change` route is always serializable, so this one looks after its own idempotency key.
+fn add_analysis(author: SignedIn<Text>, request: http.Request, event: Code) -> Created<Analysis> {
+  key = key_of(author, request)
+  if db.read_committed(tx => earlier_reply(edit tx, key)) is some(reply) { return Created(reply) }
+
+  outcome = running.compute(request, event)
+  Created(db.read_committed(tx => {
+    if earlier_reply(edit tx, key) is some(reply) { return reply }
+    id = running.save(author, edit tx, outcome)
+    analysis = get(edit tx, id)
+    tx.remember(json.encode(analysis))
+    analysis
+  }))
 }
 
-fn add_analysis(
-  author: SignedIn<Text>,
-  edit tx: Tx,
-  outcome: running.Outcome,
-) -> Created<Analysis> {
-  id = running.save(author, edit tx, outcome)
-  Created(get(edit tx, id))
+fn key_of(author: SignedIn<Text>, request: http.Request) -> repeats.Key? {
+  text = try request.header("idempotency-key")
+  if text.is_empty() {
+    fail error.with_field(error.bad_request("can't be empty", code: "odd_key"), "idempotency-key")
+  }
+
+  repeats.key(request, author.id, text, compared: ())
+}
+
+// What this request got before, if it's a repeat.
+fn earlier_reply(edit tx: Tx, key: repeats.Key?) -> Analysis? {
+  match tx.claim_key(key) {
+    :first | :lapsed => none
+    :same(kept) => json.decode<Analysis>(kept.text())
+    :different(refusal) => fail refusal
+    :running => fail repeats.still_running()
+    :unsettled => fail repeats.unsettled()
+  }
 }
 
 data Filter is http.Query { event: Code? = none, cause: Code? = none, status: Status? = none }

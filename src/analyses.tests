@@ -38,6 +38,25 @@ test "a retry doesn't save a second analysis, even if a reply is lost" {
   })
 }
 
+test "an idempotency key is for one caller's analysis of one tree, however many twins it has" {
+  with_server(() => {
+    (ann, rita) = (new_engineer("ann"), new_reviewer("rita"))
+    draw_tree(ann, [fault("fire")])
+    (retrying, path) = (ann.with_header("idempotency-key", "k"), "/trees/fire/analyses")
+    expect retrying.post("/trees/smoke/analyses", "").status() == 404
+
+    twins = simulate(only: [], () => tasks.map_index(3, _ => retrying.post(path, "")))
+    expect twins.all(reply => reply.status() == 201 and reply.body == twins[0].body)
+    expect ann.put("/causes/fire", `{"revision":1,"title":"Smoke","kind":"fault"}`).status() == 200
+    expect retrying.post(path, "").body == twins[0].body
+    expect retrying.post("/trees/smoke/analyses", "").text_at("code") == "key_reused"
+    expect ann.with_header("idempotency-key", " ").post(path, "").text_at("code") == "odd_key"
+    expect ann.get("/analyses").int_at("items.size") == 1
+
+    expect rita.with_header("idempotency-key", "k").post(path, "").int_at("author_id") == 3
+  })
+}
+
 test "an edit to a shared branch reopens each signed analysis that reaches it, and no other" {
   with_server(() => {
     (ann, bo, rita) = (new_engineer("ann"), new_engineer("bo"), new_reviewer("rita"))
