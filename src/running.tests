@@ -104,3 +104,20 @@ test "an edit reports an analysis that was both run and signed while the edit wa
     )
   })
 }
+
+// On tables this small, Postgres notices the overlap above by itself. It can't notice this one.
+test "an edit reports a signature that overlaps it, even one that isn't serializable" {
+  with_server(() => {
+    (held, _) = set_up()
+    _ = count_tries(
+      () => expect put_cause(held.engineer, 1, any_of("top", ["a"])).json_at("reopened") == "[1]",
+      () => {
+        with db.Pool = db.new_pool(), db.Db = test_db.of_scene() {
+          db.read_committed(tx => {
+            tx.execute(db.unchecked("insert into signature values (1, 5, now(), 'Fine')"))
+          })
+        }
+      },
+    )
+  })
+}
