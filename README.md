@@ -81,7 +81,7 @@ A tree can be analyzed if it has at most 3,000 causes and 20,000 links. The larg
 
 **Proved,** between the database's statements:
 - An analysis has exactly one finding for each cause that was read, with the revision that was read and that cause's own results. Saving it sends all of those findings, unchanged, under the new analysis's id (src/running.stet).
-- The inputs that are accepted for a branch include all that were given, and none twice, so one input can't pass for two backups (src/causes.stet).
+- The inputs that are accepted for a branch are exactly those that were given, with none twice, so one input can't pass for two backups (src/causes.stet).
 - Signing is cleared exactly when the analysis is open and each of its single faults has a safeguard (src/clearance.stet).
 
 The proofs stop at SQL. They don't say which rows a statement reads or writes, that a stored tree is whole and has no cycle, or what a route replies.

@@ -95,6 +95,13 @@ fn checked_content(edit tx: Tx, title: Str, kind: Kind, given: [Code]) -> Conten
     result.kind == kind and given.all(code => result.inputs.has(code))
   }
 
+  // One input more in an all-of branch could hide a single fault.
+  claim if succeeds {
+    every input in result.inputs {
+      any code in given { code == input }
+    }
+  }
+
   // An input that was saved twice would pass for two backups.
   claim if succeeds {
     every at in 0..result.inputs.size {
@@ -110,7 +117,7 @@ fn checked_content(edit tx: Tx, title: Str, kind: Kind, given: [Code]) -> Conten
     fail error.with_field(error.bad_request("isn't a cause's code"), "inputs[{at}]")
   }
 
-  Content { title, kind, inputs: known.keys().sorted() }
+  Content { title, kind, inputs: Set<Text>.of(given).keys().sorted() }
 }
 
 fn add_revision(edit tx: Tx, engineer: Engineer, code: Str, revision: Int, content: Content) {
