@@ -4,6 +4,12 @@
 - **What does it take to address a single fault?** The spec doesn't say. Here it takes at least one safeguard, attached to that fault in that analysis. Whether the safeguard is good enough is the signer's judgment, and the signer may be the reviewer who attached it.
 - **Which edits reopen an analysis?** Here, every change to a cause in its tree does, even a new title, an edit that leaves the combinations as they were, or one that is later undone. A title says what a fault means, so a needless review seemed safer than a missed one.
 - **Who may do what?** The spec names engineers, teams and reviewers, and no rights. Here everyone with an account reads everything, engineers edit their own team's causes, and only reviewers attach safeguards and sign.
+- **Should a signature name the safeguards that its signer saw?** It covers those that are there when it's saved. So if one reviewer replaces a safeguard just before another signs, the signer vouches for words they never read. A signature could list the safeguards' ids, and be refused if they differ.
+- **Who notices one part that's entered under two codes?** Nothing here does. If two teams each enter the same supply, it's reported as a pair, not a single fault, and the analysis can be signed with no safeguard. Reviewers have to spot that, unless faults are given part numbers.
+- **Should an edit be refused if it makes a tree too large?** Here it isn't, even for another team's tree. That tree's signed analysis is reopened, and no new one can be run until the tree is made smaller.
+- **May an older analysis be signed after a newer one?** If both are open it may, and it's `superseded` at once, though its signature is the later one. It could be refused instead.
+- **Should identical safeguards be merged?** A fault can be given the same one twice, and a copy then takes both. Removing one leaves the fault addressed.
+- **Can the admin be trusted with signatures?** An admin can issue a reviewer's token, and so sign in that reviewer's name. `DELETE /accounts/1/token` also succeeds without stopping ADMIN_TOKEN.
 
 ## Rules that must always hold
 1. Every combination that I'm shown really triggers the event.
@@ -22,6 +28,7 @@
 - Causes, trees, analyses, teams and accounts are never deleted.
 - An edit isn't refused for making some tree too large. Analyzing that tree is, with 422, and no partial result is saved.
 - Other writes can't keep a tree from being analyzed, and an analysis doesn't hold them up. If the tree is edited meanwhile, the analysis has the new logic or is outdated.
+- Running an analysis has its own idempotency keys. Among the other writes, a key can only be used for one request.
 - A safeguard belongs to one basic fault in one analysis. Pairs and weak points may have safeguards on their faults, but don't need them for a signature.
 - Safeguards can only be changed while the analysis is open, and then by any reviewer.
 - A new analysis starts with no safeguards. A copy leaves out those whose fault has been edited (even if that was undone), has left the tree or has become sufficient alone, and those that are there already, with the same fault and description. The reviewer who copies one is recorded as its author.

@@ -82,13 +82,13 @@ A tree can be analyzed if it has at most 3,000 causes and 20,000 links. The larg
 **Proved,** between the database's statements:
 - An analysis has exactly one finding for each cause that was read, with the revision that was read and that cause's own results. Saving it sends all of those findings, unchanged, under the new analysis's id (src/running.stet).
 - The inputs that are accepted for a branch are exactly those that were given, with none twice, so one input can't pass for two backups (src/causes.stet).
-- Signing is cleared exactly when the analysis is open and each of its single faults has a safeguard (src/clearance.stet).
+- Signing is cleared exactly when the analysis is open and each of its single faults has a safeguard (src/clearance.stet). That says nothing of what the safeguard's words are.
 
 The proofs stop at SQL. They don't say which rows a statement reads or writes, that a stored tree is whole and has no cycle, or what a route replies.
 
 **Checked by the database at each commit** (src/database.stet), with a test that tries to break each rule:
 - A signed analysis has a safeguard for every single fault, and its logic was current when it was signed.
-- An analysis can only be signed if it has a finding for its event and for each input in its tree, has none for a cause that's neither, and has counts that match its findings. The database doesn't check that the findings are right.
+- An analysis can only be signed if it has a finding for its event and for each input in its tree, has none for a cause that's neither, and has counts that match its findings. The database doesn't check that the findings are right, or go back over analyses that were signed before it had this rule.
 - Revisions, results and signatures can't be changed or deleted, and a signed analysis can't gain a finding, or gain, lose or change a safeguard.
 
 **Only tested:**
