@@ -2,6 +2,8 @@
 
 An HTTP service that expands fault trees into every single fault and pair of faults that can cause an unwanted event, and shows where backups share a weak point. Engineers draw the trees from a shared catalog of causes. Reviewers attach safeguards, sign analyses, and see which ones a later edit has reopened. Combinations of three or more faults aren't reported.
 
+**Two codes are two causes.** One part that's entered under two codes can pass for two independent faults. It's then reported as a pair, and the analysis can be signed with no safeguard for it. The service can't tell, so reviewers have to spot it.
+
 ## Running it
 It needs Postgres 14 or later, and creates its own tables. Any number of copies can share the database.
 
