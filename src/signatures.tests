@@ -43,6 +43,21 @@ test "a safeguard that nobody can see doesn't clear a signature" {
   })
 }
 
+test "a reviewer can't sign over words that were swapped in after they read" {
+  with_server(() => {
+    (ann, rita, sam) = (new_engineer("ann"), new_reviewer("rita"), new_reviewer("sam"))
+    draw_tree(ann, brakes())
+    path = analyze(ann, "arm-drops")
+    crowbar = `{"fault":"power","description":"A crowbar circuit cuts the supply"}`
+    id = rita.post("{path}/safeguards", crowbar).int_at("id")
+    expect sam.delete("{path}/safeguards/{id}").status() == 204
+    expect sam.post("{path}/safeguards", `{"fault":"power","description":"TBD"}`).status() == 201
+
+    expect rita.post("{path}/signature", `{"statement":"The crowbar is adequate"}`).status() == 409
+    expect rita.get(path).text_at("status") == "open"
+  })
+}
+
 test "a pair needs no safeguard" {
   with_server(() => {
     (ann, rita) = (new_engineer("ann"), new_reviewer("rita"))
