@@ -76,8 +76,19 @@ pub fn safeguard(reviewer: TestClient, analysis: Str, fault: Str) -> Reply {
   reviewer.post("{analysis}/safeguards", body)
 }
 
+pub fn safeguard_ids(reader: TestClient, analysis: Str) -> List<Int> {
+  page = reader.get("{analysis}/safeguards")
+  List.filled_by(page.int_at("items.size"), at => page.int_at("items.{at}.id"))
+}
+
+pub fn sign_naming(reviewer: TestClient, analysis: Str, ids: List<Int>) -> Reply {
+  body = json.object().put("statement", "Reviewed").put("safeguard_ids", ids).finish()
+  reviewer.post("{analysis}/signature", body)
+}
+
+// Reads the analysis's safeguards, and then signs over them.
 pub fn post_signature(reviewer: TestClient, analysis: Str) -> Reply {
-  reviewer.post("{analysis}/signature", `{"statement":"Reviewed"}`)
+  sign_naming(reviewer, analysis, safeguard_ids(reviewer, analysis))
 }
 
 // Runs an analysis, gives each single fault a safeguard, signs it, and returns its path.

@@ -5,8 +5,7 @@ import keys
 import server/scenarios { TestClient, kill, start }
 import ./drawings { all_of, any_of, fault, minimal_cut_sets, reached }
 import ./helpers {
-  admin, analyze, draw, draw_tree, new_engineer, new_reviewer, post_signature, test_keys,
-  with_server,
+  admin, analyze, draw, draw_tree, new_engineer, new_reviewer, sign_naming, test_keys, with_server,
 }
 import ./logic { Definition, Kind }
 
@@ -36,7 +35,9 @@ type Action =
   | remove(Back, u8)
   | copy_over(Back, Back)  // into the first, from the second
   | rerun_and_copy(Back)
-  | sign(Back)
+  | read(Back)
+  | sign_as_read(Back)  // naming the safeguards that were there when she last read it
+  | sign(Back)          // having just read it
   | address_and_sign(Back)
   | revise(Change)
   | revise_as(Editor, Change)
@@ -59,6 +60,7 @@ data Version is Json {
 }
 
 data Safeguard is Json {
+  id: Int,
   fault: Text,
   description: Text,
   reviewer_id: Int,
@@ -70,6 +72,7 @@ data Remembered {
   causes: List<Version>,
   singles: List<Text>,
   safeguards: List<Safeguard> = [],
+  last_read: List<Safeguard> = [],
   edits: List<Version> = [],
   is_signed: Bool = false,
 }
@@ -77,12 +80,13 @@ data Remembered {
 // Engineer 0 begins in team 0, and engineer 1 in team 1. Their ids count from 2, and teams' from 1.
 data World {
   engineers: List<TestClient>,
-  rita: TestClient,  // account 4, who attaches and signs
+  rita: TestClient,  // account 4, who attaches, reads and signs
   sam: TestClient,   // account 5, who removes and copies
   catalog: Map<Text, Version> = Map(),
   team_of: Map<Text, Int> = Map(),
   are_swapped: Bool = false,
   analyses: List<Remembered> = [],
+  next_safeguard_id: Int = 1,
 }
 
 fn path_of(at: Int) -> Text { "/analyses/{at + 1}" }
@@ -169,7 +173,8 @@ fn World.run(edit self, event: Str) {
 }
 
 fn World.attach(edit self, at: Int, code: Str, wording: Wording) {
-  new = Safeguard { fault: code, description: "The {wording} safeguard", reviewer_id: 4 }
+  description = "The {wording} safeguard"
+  new = Safeguard { id: @next_safeguard_id, fault: code, description, reviewer_id: 4 }
   body = json.object().put("fault", new.fault).put("description", new.description).finish()
   status = @rita.post("{path_of(at)}/safeguards", body).status()
   if @status(at) != "open" {
@@ -179,6 +184,7 @@ fn World.attach(edit self, at: Int, code: Str, wording: Wording) {
   } else {
     expect status == 201
     @analyses[at].safeguards.push(new)
+    @next_safeguard_id += 1
   }
 }
 
@@ -203,15 +209,35 @@ fn World.copy_over(edit self, at: Int, from: Int) {
     copies = source.safeguards.filter(each => still_applies(each, source, target))
     expect reply.int_at("copied") == copies.size
     for each in copies {
-      @analyses[at].safeguards.push(Safeguard { ..each, reviewer_id: 5, copied_from: from + 1 })
+      new = Safeguard { ..each, id: @next_safeguard_id, reviewer_id: 5, copied_from: from + 1 }
+      @analyses[at].safeguards.push(new)
+      @next_safeguard_id += 1
     }
   }
 }
 
+fn World.read(edit self, at: Int) {
+  @analyses[at].last_read = @items<Safeguard>("{path_of(at)}/safeguards")
+}
+
+fn World.sign_as_read(edit self, at: Int) {
+  one = copy @analyses[at]
+  reply = sign_naming(@rita, path_of(at), one.last_read.map(each => each.id))
+  if @status(at) != "open" {
+    expect reply.status() == 409 and reply.text_at("code") == "not_open"
+  } else if not one.bare_singles().is_empty() {
+    expect reply.status() == 409 and reply.text_at("code") == "unaddressed_faults"
+  } else if one.safeguards != one.last_read {
+    expect reply.status() == 409 and reply.text_at("code") == "safeguards_differ"
+  } else {
+    expect reply.status() == 201
+    @analyses[at].is_signed = true
+  }
+}
+
 fn World.sign(edit self, at: Int) {
-  may_sign = @status(at) == "open" and @analyses[at].bare_singles().is_empty()
-  expect post_signature(@rita, path_of(at)).status() == if may_sign { 201 } else { 409 }
-  if may_sign { @analyses[at].is_signed = true }
+  @read(at)
+  @sign_as_read(at)
 }
 
 // The cause as the change would leave it, still with its current revision and author.
@@ -287,6 +313,8 @@ fn World.act(edit self, action: Action) {
       @run(copy @analyses[from].event)
       @copy_over(@at(0), from)
     }
+    :read(back) => @read(@at(back))
+    :sign_as_read(back) => @sign_as_read(@at(back))
     :sign(back) => @sign(@at(back))
     :address_and_sign(back) => {
       for code in @analyses[@at(back)].bare_singles() { @attach(@at(back), code, :usual) }
@@ -361,6 +389,7 @@ test "the server agrees with a plain model of a review" (beginning: Beginning, a
       world.act(:run(event))
       if beginning != :bare {
         for target in Fault.all { world.act(:attach(0, target, :usual)) }
+        world.act(:read(0))
       }
 
       if beginning == :signed { world.act(:sign(0)) }
@@ -398,5 +427,30 @@ test "each kind of edit leaves the right safeguards to copy" {
     world.act(:attach(0, :b, present))
     for action in [Action.copy_over(0, 1), :copy_over(0, 1), :sign(0)] { world.act(action) }
     world.expect_records()
+  })
+}
+
+// What can happen to an analysis of "left" that has safeguards on a and then c, the single fault.
+const meddling: List<Action> = [
+  :attach(0, :b, :usual),
+  :attach(0, :c, :usual),
+  :remove(0, 0),
+  :remove(0, 1),
+  :remove(0, 2),  // After a third is attached, this undoes that.
+  :copy_over(0, 1),
+]
+
+test "a signature covers just what its signer read, whichever two changes come between" {
+  set_time_limit(120s)
+  (first, second) = (meddling[each(0..meddling.size)], meddling[each(0..meddling.size)])
+  with_server(() => {
+    var world = new_world()
+    for wording in [Wording.other, :usual] {
+      for action in [Action.run(:left), :attach(0, :a, wording), :attach(0, :c, wording)] {
+        world.act(action)
+      }
+    }
+
+    for action in [Action.read(0), first, second, :sign_as_read(0)] { world.act(action) }
   })
 }

@@ -19,13 +19,15 @@ fn read_review(edit tx: Tx, id: Int) -> Review {
     tx.all<Text>("select code from {access.findings()} where analysis_id = {id} and is_single")
   safeguarded =
     tx.all<Text>("select distinct fault from {access.safeguards()} where analysis_id = {id}")
-  Review { analysis_id: id, status, singles, safeguarded: Set.of(safeguarded) }
+  safeguard_ids = tx.all<Int>("select id from {access.safeguards()} where analysis_id = {id}")
+  Review { analysis_id: id, status, singles, safeguarded: Set.of(safeguarded), safeguard_ids }
 }
 
-data NewSignature is Json { statement: Prose }
+// `safeguard_ids` has the safeguards that the signer read, in any order.
+data NewSignature is Json { statement: Prose, safeguard_ids: List<Int> = [] }
 
 fn sign(reviewer: Reviewer, edit tx: Tx, id: Int, new: NewSignature) -> Created<Analysis> {
-  match clearance.judge(read_review(edit tx, id)) {
+  match clearance.judge(read_review(edit tx, id), new.safeguard_ids) {
     :cleared(cleared) => tx.execute(access.add_signature(reviewer, cleared, new.statement))
     :closed(status) => fail analyses.not_open(status)
     :unaddressed(count) => fail error.conflict(
