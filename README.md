@@ -40,7 +40,8 @@ get $RITA /analyses/1/pairs              # coil with pad
 get $RITA /analyses/1/weak-points/power  # it takes out both main and spare
 send $RITA POST /analyses/1/signature '{"statement":"Reviewed"}'  # 409, since power has no safeguard
 send $RITA POST /analyses/1/safeguards '{"fault":"power","description":"A crowbar circuit cuts the supply"}'
-send $RITA POST /analyses/1/signature '{"statement":"Reviewed"}'
+get $RITA /analyses/1/safeguards         # the crowbar, whose id is 1
+send $RITA POST /analyses/1/signature '{"statement":"Reviewed","safeguard_ids":[1]}'
 
 send $ANN PUT /causes/spare '{"revision":1,"title":"Spare brake fails","kind":"any_of","inputs":["coil"]}'
 get $RITA '/analyses?status=reopened'    # analysis 1
@@ -68,7 +69,9 @@ Each takes a bearer token, apart from `GET /healthz`. A list returns up to 100 `
 | Anyone | `GET /analyses/:id/causes`, `…/edits`, `…/safeguards` | The logic that was analyzed, the edits to it since, and its safeguards |
 | Reviewer | `POST /analyses/:id/safeguards`, `DELETE …/safeguards/:safeguard_id` | Attaches or removes a safeguard |
 | Reviewer | `POST /analyses/:id/safeguards/copies` | Copies those that still apply `from_analysis`, another of the same tree |
-| Reviewer | `POST /analyses/:id/signature` | Signs it, with a `statement` |
+| Reviewer | `POST /analyses/:id/signature` | Signs it, with a `statement` and the `safeguard_ids` that the signer read |
+
+`safeguard_ids` has to name exactly the analysis's safeguards, including those on faults that aren't sufficient alone. Order and repeats don't matter, and leaving it out names none. A signature gets 409 `not_open` if the analysis isn't open, or else `unaddressed_faults` if a single fault has no safeguard, or else `safeguards_differ` if the ids aren't those that are there when it's saved.
 
 An analysis is `open` until it's `signed`. An edit to any cause in it makes an open one `outdated`, and a signed one `reopened`. Either way, run a new analysis and sign that. The earlier signed ones of that tree are then `superseded`.
 
@@ -84,7 +87,7 @@ A tree can be analyzed if it has at most 3,000 causes and 20,000 links. The larg
 **Proved,** between the database's statements:
 - An analysis has exactly one finding for each cause that was read, with the revision that was read and that cause's own results. Saving it sends all of those findings, unchanged, under the new analysis's id (src/running.stet).
 - The inputs that are accepted for a branch are exactly those that were given, with none twice, so one input can't pass for two backups (src/causes.stet).
-- Signing is cleared exactly when the analysis is open and each of its single faults has a safeguard (src/clearance.stet). That says nothing of what the safeguard's words are.
+- Signing is cleared exactly when the analysis is open, each of its single faults has a safeguard, and the signer named all of its safeguards and no others (src/clearance.stet). That says nothing of what a safeguard's words are.
 
 The proofs stop at SQL. They don't say which rows a statement reads or writes, that a stored tree is whole and has no cycle, or what a route replies.
 
@@ -95,9 +98,9 @@ The proofs stop at SQL. They don't say which rows a statement reads or writes, t
 
 **Only tested:**
 - Reading a tree from the database, storing the findings, and showing them. Generated trees are compared with a textbook model, both in memory and through the API, down to the counts and each weak point's backups.
-- Reading the facts that a signature is cleared on.
+- Reading the facts that a signature is cleared on, and that the safeguards are still those when it's saved. Every two changes to them are tried between a reading and a signature.
 - An analysis's status, an edit's `reopened` list, an analysis's `/edits`, and which safeguards are copied. Generated reviews are compared with a plain model. They have two teams, edits to faults and branches, handovers, safeguards that are attached, removed and copied, and restarts. A copy is also tried after each kind of edit.
 - Roles, teams, and refusing cycles, stale edits and blank text.
-- Races: of an edit with another edit, a handover, an analysis or a signature, of a signature with a safeguard's removal or a copy, and of copies with each other.
+- Races: of an edit with another edit, a handover, an analysis or a signature, of a signature with a new safeguard, a removal or a copy, and of copies with each other.
 - That saving an analysis conflicts with no other write.
 - The largest and the deepest trees, which the scripts in test/ run through the built program. The largest is also analyzed while causes are being added.

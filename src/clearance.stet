@@ -32,7 +32,7 @@ pub type Clearance { pub readonly review: Review, pub readonly named_ids: List<I
   claim every id in @review.safeguard_ids { @named_ids.has(id) }
   claim every id in @named_ids { @review.safeguard_ids.has(id) }
 
-pub type Verdict = cleared(Clearance) | closed(Status) | unaddressed(Int)
+pub type Verdict = cleared(Clearance) | closed(Status) | unaddressed(Int) | safeguards_differ
 
 pub fn judge(take review: Review, named_ids: [Int]) -> Verdict {
   claim (result is :cleared(_))
@@ -47,5 +47,6 @@ pub fn judge(take review: Review, named_ids: [Int]) -> Verdict {
   if review.status != :open { return :closed(review.status) }
   unaddressed = review.singles.count(fault => not review.safeguarded.has(fault))
   if unaddressed > 0 { return :unaddressed(unaddressed) }
+  if Set.of(named_ids) != Set.of(review.safeguard_ids) { return :safeguards_differ }
   :cleared(Clearance { review, named_ids })
 }

@@ -23,6 +23,12 @@ pub fn with_token(name: Str, token: Str) -> TestClient {
 
 pub fn admin() -> TestClient { with_token("admin", admin_token) }
 
+// The code of a refusal, which has to be a 409.
+pub fn conflict(reply: Reply) -> Text {
+  expect reply.status() == 409
+  reply.text_at("code")
+}
+
 pub fn new_team(name: Str) -> Int {
   admin().post("/teams", json.object().put("name", name).finish()).int_at("id")
 }

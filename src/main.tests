@@ -8,7 +8,7 @@ import server/scenarios { TestClient }
 import ./drawings { all_of, any_of, fault }
 import ./helpers {
   admin, analyze, analyze_and_sign, draw, draw_tree, new_engineer, new_reviewer, put_cause,
-  safeguard, test_keys, with_server,
+  safeguard, safeguard_ids, test_keys, with_server,
 }
 
 with scenarios
@@ -75,7 +75,10 @@ fn write_everywhere(ann: TestClient, rita: TestClient, text: Str) -> List<Int> {
       "{path}/safeguards",
       json.object().put("description", text).put("fault", "fire").finish(),
     ),
-    rita.post("{path}/signature", json.object().put("statement", text).finish()),
+    rita.post(
+      "{path}/signature",
+      json.object().put("statement", text).put("safeguard_ids", safeguard_ids(rita, path)).finish(),
+    ),
     ann.post(
       "/causes",
       json.object().put("title", text).put("kind", "fault").put("code", code).finish(),

@@ -5,7 +5,8 @@ import keys
 import server/scenarios { TestClient, kill, start }
 import ./drawings { all_of, any_of, fault, minimal_cut_sets, reached }
 import ./helpers {
-  admin, analyze, draw, draw_tree, new_engineer, new_reviewer, sign_naming, test_keys, with_server,
+  admin, analyze, conflict, draw, draw_tree, new_engineer, new_reviewer, sign_naming, test_keys,
+  with_server,
 }
 import ./logic { Definition, Kind }
 
@@ -224,11 +225,11 @@ fn World.sign_as_read(edit self, at: Int) {
   one = copy @analyses[at]
   reply = sign_naming(@rita, path_of(at), one.last_read.map(each => each.id))
   if @status(at) != "open" {
-    expect reply.status() == 409 and reply.text_at("code") == "not_open"
+    expect conflict(reply) == "not_open"
   } else if not one.bare_singles().is_empty() {
-    expect reply.status() == 409 and reply.text_at("code") == "unaddressed_faults"
+    expect conflict(reply) == "unaddressed_faults"
   } else if one.safeguards != one.last_read {
-    expect reply.status() == 409 and reply.text_at("code") == "safeguards_differ"
+    expect conflict(reply) == "safeguards_differ"
   } else {
     expect reply.status() == 201
     @analyses[at].is_signed = true

@@ -3,7 +3,7 @@ import tasks
 import server/scenarios
 import ./drawings { all_of, any_of, brakes, fault }
 import ./helpers {
-  admin, analyze, draw, draw_tree, new_engineer, new_reviewer, post_signature, put_cause, safeguard,
+  admin, analyze, draw, draw_tree, new_engineer, new_reviewer, put_cause, safeguard, sign_naming,
   test_keys, with_server,
 }
 
@@ -108,7 +108,7 @@ test "if three reviewers copy at the same time, each safeguard is copied once" {
   })
 }
 
-test "if a copy races a signature, it's saved before the signature or refused" {
+test "if a copy races a signature, only one succeeds" {
   signer = each(0, 1)
   with_server(() => {
     (ann, rita, sam) = (new_engineer("ann"), new_reviewer("rita"), new_reviewer("sam"))
@@ -117,13 +117,13 @@ test "if a copy races a signature, it's saved before the signature or refused" {
     expect safeguard(rita, earlier, "a").status() == 201
     statuses = simulate(only: [], () => tasks.map_index(2, i => {
       if i == signer {
-        post_signature(rita, path).status()
+        sign_naming(rita, path, []).status()
       } else {
         sam.post("{path}/safeguards/copies", `{"from_analysis":1}`).status()
       }
     }))
 
     saved = ann.get("{path}/safeguards").int_at("items.size")
-    expect (statuses[signer], statuses[1 - signer], saved) is (201, 200, 1) | (201, 409, 0)
+    expect (statuses[signer], statuses[1 - signer], saved) is (409, 200, 1) | (201, 409, 0)
   })
 }

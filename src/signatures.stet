@@ -1,4 +1,5 @@
-// A reviewer signs an analysis, once every single sufficient fault has a safeguard.
+// A reviewer signs an analysis and the safeguards that they read, once every single sufficient
+// fault has one.
 import error
 import json { Json }
 import server/db { Tx }
@@ -33,6 +34,10 @@ fn sign(reviewer: Reviewer, edit tx: Tx, id: Int, new: NewSignature) -> Created<
     :unaddressed(count) => fail error.conflict(
       "single faults that have no safeguard: {count}",
       code: "unaddressed_faults",
+    )
+    :safeguards_differ => fail error.conflict(
+      "safeguard_ids has to name exactly the analysis's safeguards, so read them again",
+      code: "safeguards_differ",
     )
   }
 

@@ -3,8 +3,8 @@ import tasks
 import server/scenarios
 import ./drawings { all_of, any_of, brakes, fault }
 import ./helpers {
-  admin, analyze, draw_tree, new_engineer, new_reviewer, post_signature, safeguard, test_keys,
-  with_server,
+  admin, analyze, conflict, draw_tree, new_engineer, new_reviewer, post_signature, safeguard,
+  sign_naming, test_keys, with_server,
 }
 
 with scenarios
@@ -58,11 +58,61 @@ test "a reviewer can't sign over words that were swapped in after they read" {
   })
 }
 
+test "a safeguard that's replaced has to be read again, even if its words are the same" {
+  with_server(() => {
+    (ann, rita, sam) = (new_engineer("ann"), new_reviewer("rita"), new_reviewer("sam"))
+    draw_tree(ann, brakes())
+    path = analyze(ann, "arm-drops")
+    first = safeguard(rita, path, "power").int_at("id")
+    expect sam.delete("{path}/safeguards/{first}").status() == 204
+    expect conflict(sign_naming(rita, path, [first])) == "unaddressed_faults"
+
+    second = safeguard(sam, path, "power").int_at("id")
+    expect conflict(sign_naming(rita, path, [first])) == "safeguards_differ"
+    expect rita.get(path).text_at("status") == "open"
+    expect sign_naming(rita, path, [second]).status() == 201
+    expect conflict(sign_naming(rita, path, [first])) == "not_open"
+  })
+}
+
+test "a signature names every safeguard of its analysis and no other, in any order" {
+  with_server(() => {
+    (ann, rita) = (new_engineer("ann"), new_reviewer("rita"))
+    draw_tree(ann, brakes())
+    (path, other) = (analyze(ann, "arm-drops"), analyze(ann, "arm-drops"))
+    g1 = safeguard(rita, path, "power").int_at("id")
+    g2 = safeguard(rita, path, "pad-worn").int_at("id")
+    g3 = safeguard(rita, other, "power").int_at("id")
+
+    expect conflict(rita.post("{path}/signature", `{"statement":"Fine"}`)) == "safeguards_differ"
+    wrong: List<List<Int>> = [
+      [],
+      [g1],
+      [g1, g1],
+      [g1, g3],
+      [g1, g2, g3],
+      [g1, g2, 999999],
+      [g1, g2, Int.max_value()],
+      [g1, g2, -1],
+    ]
+    for ids in wrong {
+      expect conflict(sign_naming(rita, path, ids)) == "safeguards_differ"
+    }
+
+    for ids in [`"all"`, `["x"]`, `["1","2"]`, "[1,2.5]", "[1,2,null]", "[[1,2]]", "1", "null"] {
+      body = `{"statement":"Fine","safeguard_ids":IDS}`.replace("IDS", ids)
+      expect rita.post("{path}/signature", body).status() == 400
+    }
+
+    expect sign_naming(rita, path, [g2, g1, g2]).status() == 201
+  })
+}
+
 test "a pair needs no safeguard" {
   with_server(() => {
     (ann, rita) = (new_engineer("ann"), new_reviewer("rita"))
     draw_tree(ann, [fault("a"), fault("b"), all_of("top", ["a", "b"])])
-    expect post_signature(rita, analyze(ann, "top")).status() == 201
+    expect rita.post("{analyze(ann, "top")}/signature", `{"statement":"Fine"}`).status() == 201
   })
 }
 
@@ -89,7 +139,7 @@ test "if one reviewer signs as another removes the safeguard, only one succeeds"
     id = safeguard(rita, path, "fire").int_at("id")
     statuses = tasks.map_index(2, i => {
       if i == signer {
-        post_signature(rita, path).status()
+        sign_naming(rita, path, [id]).status()
       } else {
         sam.delete("{path}/safeguards/{id}").status()
       }
@@ -98,5 +148,27 @@ test "if one reviewer signs as another removes the safeguard, only one succeeds"
     expect statuses.sorted() == [201, 409] or statuses.sorted() == [204, 409]
     is_signed = ann.get(path).text_at("status") == "signed"
     expect is_signed == (ann.get("{path}/safeguards").int_at("items.size") == 1)
+  })
+}
+
+test "if one reviewer signs as another attaches a safeguard, only one succeeds" {
+  signer = each(0, 1)
+  with_server(() => {
+    (ann, rita, sam) = (new_engineer("ann"), new_reviewer("rita"), new_reviewer("sam"))
+    draw_tree(ann, brakes())
+    path = analyze(ann, "arm-drops")
+    id = safeguard(rita, path, "power").int_at("id")
+    replies = simulate(only: [], () => tasks.map_index(2, i => {
+      if i == signer { sign_naming(rita, path, [id]) } else { safeguard(sam, path, "pad-worn") }
+    }))
+
+    (signed, attached) = (replies[signer], replies[1 - signer])
+    saved = (ann.get(path).text_at("status"), ann.get("{path}/safeguards").int_at("items.size"))
+    if signed.status() == 201 {
+      expect conflict(attached) == "not_open" and saved == ("signed", 1)
+    } else {
+      expect conflict(signed) == "safeguards_differ" and attached.status() == 201
+      expect saved == ("open", 2)
+    }
   })
 }

@@ -12,5 +12,5 @@ assert len(list(reviewer.items(f"{path}/causes"))) == MAX_CAUSES
 
 defeats = timed("reading the weak point", lambda: reviewer.call("GET", f"{path}/weak-points/{fault}"))
 assert defeats["branches"] == [{"branch": code("link0001"), "backups": [chain[-1], fault]}], defeats
-reviewer.add(f"{path}/safeguards", fault=fault, description="A crowbar circuit")
-timed("signing", lambda: reviewer.add(f"{path}/signature", statement="Reviewed"))
+crowbar = reviewer.add(f"{path}/safeguards", fault=fault, description="A crowbar circuit")
+timed("signing", lambda: reviewer.add(f"{path}/signature", statement="Reviewed", safeguard_ids=[crowbar["id"]]))

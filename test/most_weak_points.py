@@ -20,7 +20,8 @@ timed("attaching safeguards", lambda: [reviewer.add(f"{path}/safeguards", fault=
 again = f"/analyses/{reviewer.add(f'/trees/{rungs[-1]}/analyses')['id']}"
 copies = timed("copying them", lambda: reviewer.call("POST", f"{again}/safeguards/copies", {"from_analysis": analysis["id"]}))
 assert copies["copied"] == len(faults)
-timed("signing", lambda: reviewer.add(f"{again}/signature", statement="Reviewed"))
+ids = [safeguard["id"] for safeguard in reviewer.items(f"{again}/safeguards")]
+timed("signing", lambda: reviewer.add(f"{again}/signature", statement="Reviewed", safeguard_ids=ids))
 
 edit = {"revision": 1, "title": "Edited", "kind": "any_of", "inputs": [rungs[-1]]}
 assert timed("refusing a cycle", lambda: engineer.call("PUT", f"/causes/{faults[0]}", edit, 409))["code"] == "cycle"
