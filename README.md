@@ -103,4 +103,4 @@ The proofs stop at SQL. They don't say which rows a statement reads or writes, t
 - Roles, teams, and refusing cycles, stale edits and blank text.
 - Races: of an edit with another edit, a handover, an analysis or a signature, of a signature with a new safeguard, a removal or a copy, and of copies with each other.
 - That saving an analysis conflicts with no other write.
-- The largest and the deepest trees, which the scripts in test/ run through the built program. The largest is also analyzed while causes are being added.
+- The largest and the deepest trees, and a signature over 3,000 safeguards, which the scripts in test/ run through the built program. The largest tree is also analyzed while causes are being added.
