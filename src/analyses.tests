@@ -3,8 +3,8 @@ import tasks
 import server/scenarios
 import ./drawings { all_of, any_of, brakes, fault }
 import ./helpers {
-  admin, analyze, analyze_and_sign, draw, draw_tree, new_engineer, new_reviewer, post_signature,
-  put_cause, safeguard, test_keys, with_server,
+  admin, analyze, analyze_and_sign, conflict, draw, draw_tree, new_engineer, new_reviewer,
+  post_signature, put_cause, safeguard, sign_naming, test_keys, with_server,
 }
 
 with scenarios
@@ -118,6 +118,30 @@ test "an analysis of older logic can't be signed" {
     expect safeguard(rita, path, "power").status() == 201
     expect put_cause(ann, 1, any_of("arm-drops", ["main-brake"])).json_at("reopened") == "[]"
     expect post_signature(rita, path).text_at("error") == "the analysis is outdated"
+  })
+}
+
+test "signing an analysis outdates the earlier open ones, which can still be copied from" {
+  with_server(() => {
+    (ann, rita, sam) = (new_engineer("ann"), new_reviewer("rita"), new_reviewer("sam"))
+    draw_tree(ann, brakes())
+    (a, b, c) = (analyze(ann, "arm-drops"), analyze(ann, "arm-drops"), analyze(ann, "arm-drops"))
+    id = rita.post("{a}/safeguards", `{"fault":"power","description":"A crowbar"}`).int_at("id")
+    expect safeguard(sam, b, "power").status() == 201
+    expect [a, b, c].all(path => ann.get(path).text_at("status") == "open")
+
+    expect post_signature(sam, b).status() == 201
+    expect conflict(sign_naming(rita, a, [id])) == "not_open"
+    expect conflict(safeguard(rita, a, "power")) == "not_open"
+    expect conflict(rita.delete("{a}/safeguards/{id}")) == "not_open"
+    expect [a, b, c].map(path => ann.get(path).text_at("status")) == ["outdated", "signed", "open"]
+    open = ann.get("/analyses?event=arm-drops&status=open")
+    expect open.int_at("items.size") == 1 and open.int_at("items.0.id") == 3
+    expect ann.get("{a}/edits").int_at("items.size") == 0
+
+    expect rita.post("{c}/safeguards/copies", `{"from_analysis":1}`).int_at("copied") == 1
+    expect post_signature(rita, c).status() == 201
+    expect [a, b].map(path => ann.get(path).text_at("status")) == ["outdated", "superseded"]
   })
 }
 
