@@ -233,5 +233,29 @@ pub Migrations is db.Schema {
     ),
     db_rules.drop("signed_logic_is_current"),
     db_rules.drop("signed_tree_is_whole"),
+    // As a db_rule, this too would conflict with saving an analysis. Triggers run in the order of
+    // their names, so check_signed_tree has already rewritten the event's cause. That makes one
+    // tree's signatures commit in turn, and each sees those before it.
+    db.step(
+      "signed_is_latest",
+      """
+        create function signed_is_latest() returns trigger
+        language plpgsql set search_path from current as $$
+        begin
+          if exists (
+            select 1 from analysis join signature on analysis_id = id
+            where event = (select event from analysis where id = new.analysis_id)
+              and id > new.analysis_id)
+          then
+            raise sqlstate '23R01' using constraint = 'signed_is_latest',
+              message = 'the transaction would break the rule signed_is_latest';
+          end if;
+
+          return null;
+        end $$;
+        create constraint trigger signed_is_latest after insert on signature
+          deferrable initially deferred for each row execute function signed_is_latest()
+        """,
+    ),
   ]
 }

@@ -44,6 +44,19 @@ test "the database refuses a signature over a bare single fault, or over older l
   })
 }
 
+test "the database refuses a signature once a later analysis of that tree has one" {
+  with_server(() => {
+    (ann, rita) = (new_engineer("ann"), new_reviewer("rita"))
+    draw_tree(ann, [fault("a"), fault("b"), all_of("top", ["a", "b"])])
+    draw_tree(ann, [all_of("other", ["a", "b"])])
+    for event in ["top", "top", "top", "other"] { _ = analyze(rita, event) }
+    execute("insert into signature values (4, 3, now(), 'Another tree')")
+    execute("insert into signature values (2, 3, now(), 'The later one is unsigned')")
+    expect_refused("signed_is_latest", sign_first)
+    execute("insert into signature values (3, 3, now(), 'Later still')")
+  })
+}
+
 test "the database refuses to change what was signed" {
   with_server(() => {
     (ann, rita) = (new_engineer("ann"), new_reviewer("rita"))

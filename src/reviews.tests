@@ -100,14 +100,12 @@ fn World.drawn(self) -> List<Definition> {
 
 fn World.status(self, at: Int) -> Text {
   one = @analyses[at]
+  is_later_signed = @analyses[at + 1..].any(later => later.is_signed and later.event == one.event)
   if not one.is_signed {
-    return if one.edits.is_empty() { "open" } else { "outdated" }
+    return if one.edits.is_empty() and not is_later_signed { "open" } else { "outdated" }
   }
 
-  if @analyses[at + 1..].any(later => later.is_signed and later.event == one.event) {
-    return "superseded"
-  }
-
+  if is_later_signed { return "superseded" }
   if one.edits.is_empty() { "signed" } else { "reopened" }
 }
 
@@ -231,7 +229,7 @@ fn World.sign_as_read(edit self, at: Int) {
   } else if one.safeguards != one.last_read {
     expect conflict(reply) == "safeguards_differ"
   } else {
-    expect reply.status() == 201
+    expect reply.status() == 201 and reply.text_at("status") == "signed"
     @analyses[at].is_signed = true
   }
 }
@@ -453,5 +451,28 @@ test "a signature covers just what its signer read, whichever two changes come b
     }
 
     for action in [Action.read(0), first, second, :sign_as_read(0)] { world.act(action) }
+  })
+}
+
+test "the last signature that a tree accepted is the one that stands, in any order of signing" {
+  set_time_limit(120s)
+  order = [each(0..4), each(0..4), each(0..4)]
+  if Set.of(order).size < order.size { return }
+  with_server(() => {
+    var world = new_world(), last_accepted = List<Listed>()
+    for event in [Event.left, :left, :right, :left] {
+      for action in [Action.run(event), :attach(0, :c, :usual)] { world.act(action) }
+    }
+
+    for at in order {
+      world.sign(at)
+      if world.analyses[at].is_signed and world.analyses[at].event == "left" {
+        last_accepted = [Listed { id: at + 1 }]
+      }
+
+      expect world.items<Listed>("/analyses?event=left&status=signed") == last_accepted
+    }
+
+    world.expect_records()
   })
 }
