@@ -1,7 +1,6 @@
 # Notes
 
 ## Open questions about the spec
-- **May an older analysis be signed after a newer one?** If both are open it may, and it's `superseded` at once, though its signature is the later one. It could be refused instead.
 - **What should revoking account 1's token do?** `DELETE /accounts/1/token` succeeds without stopping ADMIN_TOKEN.
 
 ## Rules that must always hold
@@ -13,6 +12,7 @@
 6. What was signed stays on record as it was, with its logic, results and safeguards.
 7. Only the team that maintains a cause can edit it, and no edit silently overwrites another.
 8. A signature is saved over exactly the safeguards that its signer named, whatever other reviewers are doing at that moment.
+9. No signature is accepted for an analysis once a later analysis of its tree has been signed.
 
 ## Other rules
 - A code is 1 to 64 lower-case letters, digits and hyphens, and never changes. Two codes are two causes, even if they describe the same part.

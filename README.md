@@ -73,7 +73,7 @@ Each takes a bearer token, apart from `GET /healthz`. A list returns up to 100 `
 
 `safeguard_ids` has to name exactly the analysis's safeguards, including those on faults that aren't sufficient alone. Order and repeats don't matter, and leaving it out names none. A signature gets 409 `not_open` if the analysis isn't open, or else `unaddressed_faults` if a single fault has no safeguard, or else `safeguards_differ` if the ids aren't those that are there when it's saved.
 
-An analysis is `open` until it's `signed`. An edit to any cause in it makes an open one `outdated`, and a signed one `reopened`. Either way, run a new analysis and sign that. The earlier signed ones of that tree are then `superseded`.
+An analysis is `open` until it's `signed`. An edit to any cause in it makes an open one `outdated`, and a signed one `reopened`. Either way, run a new analysis and sign that. Once an analysis is signed, the earlier ones of its tree, which are those with lower ids, are `superseded` if they were signed, and `outdated` if they weren't. Only an open analysis can be signed or have its safeguards changed, but any can be copied from.
 
 A tree can be analyzed if it has at most 3,000 causes and 20,000 links. The largest, with over four million pairs, takes about 5 seconds and 120 MB.
 
@@ -93,6 +93,7 @@ The proofs stop at SQL. They don't say which rows a statement reads or writes, t
 
 **Checked by the database at each commit** (src/database.stet), with a test that tries to break each rule:
 - A signed analysis has a safeguard for every single fault, and its logic was current when it was signed.
+- An analysis can't be signed once a later one of its tree has been. Signatures from before this rule stay as they are.
 - An analysis can only be signed if it has a finding for its event and for each input in its tree, has none for a cause that's neither, and has counts that match its findings. The database doesn't check that the findings are right, or go back over analyses that were signed before it had this rule.
 - Revisions, results and signatures can't be changed or deleted, and a signed analysis can't gain a finding, or gain, lose or change a safeguard.
 
@@ -101,6 +102,6 @@ The proofs stop at SQL. They don't say which rows a statement reads or writes, t
 - Reading the facts that a signature is cleared on, and that the safeguards are still those when it's saved. Every two changes to them are tried between a reading and a signature.
 - An analysis's status, an edit's `reopened` list, an analysis's `/edits`, and which safeguards are copied. Generated reviews are compared with a plain model. They have two teams, edits to faults and branches, handovers, safeguards that are attached, removed and copied, and restarts. A copy is also tried after each kind of edit.
 - Roles, teams, and refusing cycles, stale edits and blank text.
-- Races: of an edit with another edit, a handover, an analysis or a signature, of a signature with a new safeguard, a removal or a copy, and of copies with each other.
+- Races: of an edit with another edit, a handover, an analysis or a signature, of a signature with a new safeguard, a removal or a copy, of two signatures of one tree, and of copies with each other.
 - That saving an analysis conflicts with no other write.
 - The largest and the deepest trees, and a signature over 3,000 safeguards, which the scripts in test/ run through the built program. The largest tree is also analyzed while causes are being added.

@@ -39,14 +39,14 @@ pub data Analysis is Json, Row {
 
 // The status is never stored, so an edit can't forget to reopen an analysis. An edit that adds a
 // cause to a tree, or takes one out, is a revision of a branch that was already in it.
+//
+// `last_signed` only depends on the event, so a list can look it up once for each tree.
 fn with_status() -> sql.Rows<Analysis> {
   """
     select analysis.*, signer_id, signed_at, statement,
       case
-        when signer_id is not null and exists (
-          select 1 from {access.analyses()} later
-            join {access.signatures()} later_signature on later_signature.analysis_id = later.id
-          where later.event = analysis.event and later.id > analysis.id) then 'superseded'
+        when analysis.id < last_signed.id
+          then case when signer_id is null then 'outdated' else 'superseded' end
         when exists (
           select 1 from {access.findings()} join {access.causes()} using (code)
           where finding.analysis_id = analysis.id and cause.revision <> finding.revision)
@@ -55,6 +55,10 @@ fn with_status() -> sql.Rows<Analysis> {
         else 'signed'
       end as status
     from {access.analyses()} left join {access.signatures()} on signature.analysis_id = analysis.id
+      left join lateral (
+        select other.id from {access.analyses()} other
+          join {access.signatures()} other_signature on other_signature.analysis_id = other.id
+        where other.event = analysis.event order by other.id desc limit 1) last_signed on true
     """
 }
 

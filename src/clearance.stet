@@ -5,7 +5,7 @@ import sql { Row }
 // Only an open analysis can be signed, or have its safeguards changed.
 pub type Status =
   | open        // It isn't signed yet.
-  | outdated    // Its tree was edited before it was signed.
+  | outdated    // It isn't signed, and its tree was edited, or a later analysis of it was signed.
   | signed      // Its tree is still as it was signed.
   | reopened    // Its tree was edited after it was signed.
   | superseded  // It was signed, and so has a later analysis of its tree been.

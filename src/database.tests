@@ -1,13 +1,16 @@
 // The database's own rules have to hold for statements that no route sends.
 import keys
 import sql
+import server/db { Schema }
 import server/scenarios
 import server/test_db
+import ./database
 import ./drawings { all_of, fault }
 import ./helpers {
-  analyze, draw, draw_tree, new_engineer, new_reviewer, post_signature, put_cause, safeguard,
+  admin, analyze, draw, draw_tree, new_engineer, new_reviewer, post_signature, put_cause, safeguard,
   test_keys, with_server,
 }
+import ./main
 
 with scenarios
 with Keys, keys.KeyChecks = test_keys()
@@ -138,5 +141,38 @@ test "the database refuses a signature unless the counts are those of the findin
     expect_refused(rule, "insert into signature values (2, 3, now(), 'A pair too few')")
     expect_refused(rule, "insert into signature values (3, 3, now(), 'A weak point too many')")
     execute("insert into signature values (4, 3, now(), 'Right')")
+  })
+}
+
+// ## Databases that older builds wrote
+
+// The server starts on a database that had only its first `step_count` migrations, and these rows.
+fn with_upgrade(step_count: Int, rows: Sql, scene: fn()) {
+  test_db.run(main.main, database.Migrations.steps[..step_count], inserts: [rows], scene)
+}
+
+// Of four analyses of one tree, the third was signed, and then the second. Each has two safeguards.
+const signed_out_of_order: Sql = `
+  do $$ begin
+    insert into team (name) values ('Arm');
+    insert into account (name, role, team_id) values ('Ann', 'engineer', 1), ('Rita', 'reviewer', null);
+    insert into cause values ('fire', 1, 1);
+    insert into cause_revision values ('fire', 1, 'Fire', 'fault', '{}', 2);
+    insert into tree values ('fire');
+    insert into analysis select id, 'fire', 2, now(), 1, 0, 0 from generate_series(1, 4) id;
+    insert into finding select id, 0, 'fire', 1, true, '{}', '{}' from analysis;
+    insert into safeguard (analysis_id, fault, description, reviewer_id)
+      select id, 'fire', words, 3 from analysis, unnest(array['A fuse', 'A sprinkler']) words;
+    set constraints all immediate;
+    insert into signature values (3, 3, now(), 'Reviewed'), (2, 3, now(), 'A correction');
+  end $$
+  `
+
+test "stored signatures stay as they are, and outdate the unsigned analyses before them" {
+  with_upgrade(30, signed_out_of_order, () => {
+    statuses = [1, 2, 3, 4].map(id => admin().get("/analyses/{id}").text_at("status"))
+    expect statuses == ["outdated", "superseded", "signed", "open"]
+    expect admin().get("/analyses/2").text_at("statement") == "A correction"
+    expect admin().get("/analyses/3/safeguards").int_at("items.size") == 2
   })
 }

@@ -172,3 +172,25 @@ test "if one reviewer signs as another attaches a safeguard, only one succeeds" 
     }
   })
 }
+
+test "if two analyses of a tree are signed at once, the later one stands" {
+  first = each(0, 1)
+  with_server(() => {
+    (ann, reviewers) = (new_engineer("ann"), [new_reviewer("rita"), new_reviewer("sam")])
+    draw_tree(ann, brakes())
+    paths = [analyze(ann, "arm-drops"), analyze(ann, "arm-drops")]
+    ids = paths.map(path => safeguard(reviewers[0], path, "power").int_at("id"))
+    replies = simulate(only: [], () => tasks.map([first, 1 - first], at => {
+      sign_naming(reviewers[at], paths[at], [ids[at]])
+    }))
+
+    (earlier, later) = (replies[first], replies[1 - first])
+    expect later.status() == 201 and later.text_at("status") == "signed"
+    statuses = paths.map(path => ann.get(path).text_at("status"))
+    if earlier.status() == 201 {
+      expect earlier.text_at("status") == "signed" and statuses == ["superseded", "signed"]
+    } else {
+      expect conflict(earlier) == "not_open" and statuses == ["outdated", "signed"]
+    }
+  })
+}
