@@ -1,6 +1,8 @@
 // Steps for the tests that run the real server beside an empty database.
 import json
 import keys { FakeKeys }
+import sql
+import tasks
 import server/db { Schema }
 import server/scenarios { Reply, TestClient, as_user }
 import server/test_db
@@ -108,3 +110,42 @@ pub fn analyze_and_sign(reviewer: TestClient, event: Str) -> Text {
   expect post_signature(reviewer, path).status() == 201
   path
 }
+
+// A write by account 2 or 3 stops at its first row, which names them, until `meanwhile` is done.
+// Returns how many times it was tried.
+pub fn count_tries(held_up: concurrent fn(), meanwhile: fn()) -> Int {
+  with db.Pool = db.new_pool(), db.Db = test_db.of_scene() {
+    db.transaction(tx => tx.execute(db.unchecked(count_rows)))
+    _ = tasks.all(
+      () => db.transaction_no_retry(tx => {
+        _ = tx.execute_and_count(db.unchecked("select from account where id in (2, 3) for update"))
+        _ = tasks.sleep(1s)
+        meanwhile()
+      }),
+      () => {
+        _ = tasks.sleep(500ms)
+        held_up()
+      },
+    )
+  }
+
+  test_db.rows("select last_value from tries where is_called")[0][0]?.to_int()
+    else panic("it's a number")
+}
+
+// A sequence also counts the rows that are rolled back.
+const count_rows: Sql = """
+  do $$ begin
+    create sequence tries;
+    create function count_try() returns trigger language plpgsql as
+      'begin perform nextval(''tries''); return new; end';
+    create trigger count_try before insert on analysis
+      for each row when (new.author_id in (2, 3)) execute function count_try();
+    create trigger count_try before insert on cause_revision
+      for each row when (new.author_id in (2, 3)) execute function count_try();
+    create trigger count_try before insert on safeguard
+      for each row when (new.reviewer_id in (2, 3)) execute function count_try();
+    create trigger count_try before insert on signature
+      for each row when (new.signer_id in (2, 3)) execute function count_try();
+  end $$
+  """

@@ -1,57 +1,17 @@
 // A large analysis takes seconds to save. If it conflicted with other writes, it would lose every
 // time on a busy server, or they would. So these tests hold up one write while another is made.
 import keys
-import tasks
 import server/db
 import server/scenarios { TestClient }
 import server/test_db
 import ./drawings { all_of, any_of, fault }
 import ./helpers {
-  admin, analyze, analyze_and_sign, draw_tree, new_engineer, new_reviewer, post_cause,
+  admin, analyze, analyze_and_sign, count_tries, draw_tree, new_engineer, new_reviewer, post_cause,
   post_signature, put_cause, safeguard, test_keys, with_server,
 }
 
 with scenarios
 with Keys, keys.KeyChecks = test_keys()
-
-// A write by "ann" or "rita" stops at its first row, which names them, until `meanwhile` is done.
-// Returns how many times it was tried.
-fn count_tries(held_up: concurrent fn(), meanwhile: fn()) -> Int {
-  with db.Pool = db.new_pool(), db.Db = test_db.of_scene() {
-    db.transaction(tx => tx.execute(db.unchecked(count_rows)))
-    _ = tasks.all(
-      () => db.transaction_no_retry(tx => {
-        _ = tx.execute_and_count(db.unchecked("select from account where id in (2, 3) for update"))
-        _ = tasks.sleep(1s)
-        meanwhile()
-      }),
-      () => {
-        _ = tasks.sleep(500ms)
-        held_up()
-      },
-    )
-  }
-
-  test_db.rows("select last_value from tries where is_called")[0][0]?.to_int()
-    else panic("it's a number")
-}
-
-// A sequence also counts the rows that are rolled back.
-const count_rows: Sql = """
-  do $$ begin
-    create sequence tries;
-    create function count_try() returns trigger language plpgsql as
-      'begin perform nextval(''tries''); return new; end';
-    create trigger count_try before insert on analysis
-      for each row when (new.author_id in (2, 3)) execute function count_try();
-    create trigger count_try before insert on cause_revision
-      for each row when (new.author_id in (2, 3)) execute function count_try();
-    create trigger count_try before insert on safeguard
-      for each row when (new.reviewer_id in (2, 3)) execute function count_try();
-    create trigger count_try before insert on signature
-      for each row when (new.signer_id in (2, 3)) execute function count_try();
-  end $$
-  """
 
 data Pair { engineer: TestClient, reviewer: TestClient }
 

@@ -1,10 +1,12 @@
 import keys
 import tasks
+import server/db
 import server/scenarios
+import server/test_db
 import ./drawings { all_of, any_of, brakes, fault }
 import ./helpers {
-  admin, analyze, conflict, draw_tree, new_engineer, new_reviewer, post_signature, safeguard,
-  sign_naming, test_keys, with_server,
+  admin, analyze, conflict, count_tries, draw_tree, new_engineer, new_reviewer, post_signature,
+  safeguard, sign_naming, test_keys, with_server,
 }
 
 with scenarios
@@ -192,5 +194,49 @@ test "if two analyses of a tree are signed at once, the later one stands" {
     } else {
       expect conflict(earlier) == "not_open" and statuses == ["outdated", "signed"]
     }
+  })
+}
+
+// ## A signature that's held up between its checks and its commit
+
+test "a signature is refused if the safeguards change while it's being saved" {
+  change = each("attach", "remove", "copy")
+  with_server(() => {
+    (ann, rita, sam) = (new_engineer("ann"), new_reviewer("rita"), new_reviewer("sam"))
+    draw_tree(ann, brakes())
+    (other, path) = (analyze(ann, "arm-drops"), analyze(ann, "arm-drops"))
+    ids = ["power", "pad-worn"].map(code => safeguard(sam, path, code).int_at("id"))
+    expect safeguard(sam, other, "coil-open").status() == 201
+    _ = count_tries(
+      () => expect conflict(sign_naming(rita, path, ids)) == "safeguards_differ",
+      () => match change {
+        "attach" => expect safeguard(sam, path, "coil-open").status() == 201
+        "remove" => expect sam.delete("{path}/safeguards/{ids[1]}").status() == 204
+        else => expect sam.post("{path}/safeguards/copies", `{"from_analysis":1}`).status() == 200
+      },
+    )
+  })
+}
+
+// Being serializable isn't enough here, since the earlier signature could count as having come
+// first.
+test "a signature is refused if a later analysis is signed while it's being saved" {
+  is_by_route = each(true, false)
+  with_server(() => {
+    (ann, rita, sam) = (new_engineer("ann"), new_reviewer("rita"), new_reviewer("sam"))
+    draw_tree(ann, [fault("a"), fault("b"), all_of("top", ["a", "b"])])
+    (earlier, _) = (analyze(ann, "top"), analyze(ann, "top"))
+    _ = count_tries(
+      () => expect conflict(post_signature(rita, earlier)) == "not_open",
+      () => if is_by_route {
+        expect post_signature(sam, "/analyses/2").status() == 201
+      } else {
+        with db.Pool = db.new_pool(), db.Db = test_db.of_scene() {
+          db.read_committed(tx => {
+            tx.execute(db.unchecked("insert into signature values (2, 4, now(), 'Fine')"))
+          })
+        }
+      },
+    )
   })
 }
