@@ -1,6 +1,8 @@
 import keys
 import server/scenarios { anonymous }
-import ./helpers { admin, new_engineer, new_reviewer, new_team, test_keys, with_server }
+import ./helpers {
+  admin, conflict, new_engineer, new_reviewer, new_team, test_keys, with_server, with_token,
+}
 
 with scenarios
 with Keys, keys.KeyChecks = test_keys()
@@ -25,6 +27,37 @@ test "a token stops working when it's replaced or revoked" {
     expect ann.get("/teams").text_at("items.0.name") == "ann"
     expect admin().delete("/accounts/3/token").status() == 204
     expect ann.get("/teams").status() == 401
+  })
+}
+
+test "account 1's token can't be revoked or replaced, though another admin's can" {
+  with_server(() => {
+    rita = new_reviewer("rita")
+    expect admin().post("/accounts", `{"name":"Max","role":"admin"}`).int_at("id") == 3
+    max = with_token("max", admin().post("/accounts/3/token", "").text_at("token"))
+    for method in ["DELETE", "POST"] {
+      for client in [admin(), max] {
+        reply = client.call(method, "/accounts/1/token", "")
+        expect conflict(reply) == "set_by_admin_token"
+        expect reply.text_at("error").contains("ADMIN_TOKEN")
+      }
+
+      expect rita.call(method, "/accounts/1/token", "").status() == 403
+    }
+
+    expect admin().delete("/accounts/3/token").status() == 204
+    expect max.get("/accounts").status() == 401
+  })
+}
+
+test "a revocation that repeats an idempotency key still revokes" {
+  with_server(() => {
+    _ = new_reviewer("rita")
+    retrying = admin().with_header("idempotency-key", "revoke-rita")
+    expect retrying.delete("/accounts/2/token").status() == 204
+    rita = with_token("rita", admin().post("/accounts/2/token", "").text_at("token"))
+    expect retrying.delete("/accounts/2/token").status() == 204
+    expect rita.get("/accounts").status() == 401
   })
 }
 

@@ -8,7 +8,7 @@ import ./database
 import ./drawings { all_of, fault }
 import ./helpers {
   admin, analyze, draw, draw_tree, new_engineer, new_reviewer, post_signature, put_cause, safeguard,
-  test_keys, with_server,
+  test_keys, with_server, with_token,
 }
 import ./main
 
@@ -174,5 +174,18 @@ test "stored signatures stay as they are, and outdate the unsigned analyses befo
     expect statuses == ["outdated", "superseded", "signed", "open"]
     expect admin().get("/analyses/2").text_at("statement") == "A correction"
     expect admin().get("/analyses/3/safeguards").int_at("items.size") == 2
+  })
+}
+
+test "a token that an older build issued for account 1 stops working, and no other does" {
+  tokens: Sql = """
+    do $$ begin
+      insert into account (name, role) values ('Max', 'admin');
+      update account set token_hash = sha256(('the old token of account ' || id)::bytea);
+    end $$
+    """
+  with_upgrade(30, tokens, () => {
+    expect with_token("max", "the old token of account 2").get("/accounts").status() == 200
+    expect with_token("leak", "the old token of account 1").get("/accounts").status() == 401
   })
 }
