@@ -1,5 +1,6 @@
+import json
 import keys
-import server/scenarios { anonymous }
+import server/scenarios { TestClient, anonymous }
 import ./helpers {
   admin, conflict, new_engineer, new_reviewer, new_team, test_keys, with_server, with_token,
 }
@@ -79,4 +80,53 @@ test "an engineer is always in a team, and nobody else is" {
     expect admin().put("/accounts/3/team", `{"team_id":2}`).status() == 400
     expect admin().put("/accounts/9/team", `{"team_id":2}`).status() == 404
   })
+}
+
+// ## Any history of tokens
+
+type Holder = first_admin | second_admin | reviewer  // accounts 1, 2 and 3
+type Method = post | delete
+data TokenCall { method: Method, holder: Holder, reuses_key: Bool }
+type TokenCalls = List<TokenCall> where it.size <= 12
+
+data Issued { holder: Holder, client: TestClient, was_ended: Bool = false }
+
+// This goes by what the admin was told, and knows nothing of which calls should be refused.
+fn expect_replies_are_true(calls: [TokenCall]) {
+  for role in ["admin", "reviewer"] {
+    body = json.object().put("name", role).put("role", role).finish()
+    expect admin().post("/accounts", body).status() == 201
+  }
+
+  var tokens: List<Issued> = [Issued { holder: :first_admin, client: admin() }]
+  for call in calls {
+    (path, method) = ("/accounts/{Int(call.holder) + 1}/token", call.method.name.upper_ascii())
+    key = "{method}-{call.holder}"
+    caller = if call.reuses_key { admin().with_header("idempotency-key", key) } else { admin() }
+    reply = caller.call(method, path, "")
+    expect reply.status() is 201 | 204 | 409
+    for edit token in tokens {
+      if reply.status() != 409 and token.holder == call.holder { token.was_ended = true }
+    }
+
+    if reply.status() == 201 {
+      client = with_token("token {tokens.size}", reply.text_at("token"))
+      tokens.push(Issued { holder: call.holder, client })
+    }
+
+    for token in tokens {
+      expect token.client.get("/teams").status() == if token.was_ended { 401 } else { 200 }
+    }
+  }
+}
+
+test "a token works until the admin is told that it's revoked or replaced" (calls: TokenCalls) {
+  with_server(() => expect_replies_are_true(calls))
+}
+
+test "each account's tokens end when the admin is told so, even if every call is a repeat" {
+  (holder, reuses_key) = (each(Holder.all), each(false, true))
+  methods: List<Method> = [:delete, :post, :post, :delete, :delete, :post, :delete]
+  calls = methods.map(method => TokenCall { method, holder, reuses_key })
+  with_server(() => expect_replies_are_true(calls))
 }
