@@ -1,7 +1,7 @@
 # Notes
 
 ## Open questions about the spec
-- **What should revoking account 1's token do?** `DELETE /accounts/1/token` succeeds without stopping ADMIN_TOKEN.
+None.
 
 ## Rules that must always hold
 1. Every combination that I'm shown really triggers the event.
@@ -13,6 +13,7 @@
 7. Only the team that maintains a cause can edit it, and no edit silently overwrites another.
 8. A signature is saved over exactly the safeguards that its signer named, whatever other reviewers are doing at that moment.
 9. No signature is accepted for an analysis once a later analysis of its tree has been signed.
+10. When I'm told that an account's token is revoked or replaced, no earlier token signs in as that account.
 
 ## Other rules
 - A code is 1 to 64 lower-case letters, digits and hyphens, and never changes. Two codes are two causes, even if they describe the same part.
@@ -23,7 +24,7 @@
 - Causes, trees, analyses, teams and accounts are never deleted.
 - An edit isn't refused for making some tree too large, even another team's. Analyzing that tree is, with 422, and no partial result is saved.
 - Other writes can't keep a tree from being analyzed, and an analysis doesn't hold them up. If the tree is edited meanwhile, the analysis has the new logic or is outdated.
-- Running an analysis has its own idempotency keys. Among the other writes, a key can only be used for one request.
+- Running an analysis has its own idempotency keys. Replacing or revoking a token ignores them. Among the other writes, a key can only be used for one request.
 - A safeguard belongs to one basic fault in one analysis. Pairs and weak points may have safeguards on their faults, but don't need them for a signature.
 - One safeguard addresses a fault. Whether it's good enough is the signer's judgment, and its author may sign.
 - Identical safeguards stay separate. A copy takes both, and removing one leaves the fault addressed.
@@ -33,5 +34,5 @@
 - Everyone with an account reads everything. Engineers edit their own team's causes, and only reviewers attach safeguards and sign.
 - An account's role never changes, and an engineer is in exactly one team.
 - An admin can't edit or sign, but is trusted with every token, and so could issue a reviewer's and sign in that name.
-- ADMIN_TOKEN signs in as account 1. Only changing the setting revokes it.
+- A request that had already signed in when its token was revoked may still finish. So after a leak, look at what that account last did.
 - A name has up to 100 characters, a title 500, and a safeguard or a statement 4,000. Each needs a character that can be seen, so spaces, control characters and zero-width ones aren't enough.

@@ -13,6 +13,8 @@ It needs Postgres 14 or later, and creates its own tables. Any number of copies 
 
 It listens on 127.0.0.1:8080, unless you set HOST or PORT. Set HOSTS to the names that it answers to. To try it with no database of your own, make the last line `kit/bin/with-database tmp/main`.
 
+Only ADMIN_TOKEN signs in as account 1, the first admin. To revoke it, change the setting and restart every copy.
+
 ## An example
 Two brakes hold an arm, and both take their power from one supply. Run this on an empty database, in a shell that has the same ADMIN_TOKEN.
 
@@ -49,12 +51,12 @@ get $RITA /analyses/1/edits              # Ann's edit to spare
 ```
 
 ## Routes
-Each takes a bearer token, apart from `GET /healthz`. A list returns up to 100 `items`, and if there are more, a `next` to pass as `?after=`. A write that repeats an `Idempotency-Key` header gets the first reply, unless it asks for a token. A refusal has an `error`, and may have a `code` or the `field` that's wrong.
+Each takes a bearer token, apart from `GET /healthz`. A list returns up to 100 `items`, and if there are more, a `next` to pass as `?after=`. A write that repeats an `Idempotency-Key` header gets the first reply, unless it replaces or revokes a token, which is done each time. A refusal has an `error`, and may have a `code` or the `field` that's wrong.
 
 | Who | Route | What it does |
 |-|-|-|
 | Admin | `POST /teams`, `POST /accounts` | Adds a team, or an `engineer`, `reviewer` or `admin` |
-| Admin | `POST` or `DELETE /accounts/:id/token` | Replaces or revokes a token |
+| Admin | `POST` or `DELETE /accounts/:id/token` | Replaces or revokes a token. For account 1, both get 409 `set_by_admin_token` |
 | Admin | `PUT /accounts/:id/team`, `PUT /causes/:code/team` | Moves an engineer or a cause to another `team_id` |
 | Engineer | `POST /causes` | Adds a `fault`, or an `all_of` or `any_of` branch, for their team |
 | Engineer | `PUT /causes/:code` | Edits the current `revision` of their team's cause. The reply lists the analyses that this `reopened` |
@@ -96,11 +98,14 @@ The proofs stop at SQL. They don't say which rows a statement reads or writes, t
 - An analysis can't be signed once a later one of its tree has been. Signatures from before this rule stay as they are.
 - An analysis can only be signed if it has a finding for its event and for each input in its tree, has none for a cause that's neither, and has counts that match its findings. The database doesn't check that the findings are right, or go back over analyses that were signed before it had this rule.
 - Revisions, results and signatures can't be changed or deleted, and a signed analysis can't gain a finding, or gain, lose or change a safeguard.
+- Account 1 has no stored token.
 
 **Only tested:**
 - Reading a tree from the database, storing the findings, and showing them. Generated trees are compared with a textbook model, both in memory and through the API, down to the counts and each weak point's backups.
 - Reading the facts that a signature is cleared on, and that the safeguards are still those when it's saved. Every two changes to them are tried between a reading and a signature.
 - An analysis's status, an edit's `reopened` list, an analysis's `/edits`, and which safeguards are copied. Generated reviews are compared with a plain model. They have two teams, edits to faults and branches, handovers, safeguards that are attached, removed and copied, and restarts. A copy is also tried after each kind of edit.
+- That a token stops working once it's revoked or replaced, over generated histories of both, with repeated idempotency keys.
+- Opening a database from before the rules on later signatures and on account 1's token.
 - Roles, teams, and refusing cycles, stale edits and blank text.
 - Races: of an edit with another edit, a handover, an analysis or a signature, of a signature with a new safeguard, a removal or a copy, of two signatures of one tree, and of copies with each other.
 - That saving an analysis conflicts with no other write.

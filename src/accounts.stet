@@ -17,9 +17,10 @@ pub fn add_routes(edit router: http.Router<Text>) {
   router.change("POST /accounts", add_account)
   router.change("PUT /accounts/:id/team", move_engineer)
 
-  // A token is never stored, so a retry can't be sent the same one. It gets a new one.
+  // A token is never stored, so a retry can't be sent the same one. It gets a new one. Nor can
+  // a revocation be answered with an earlier reply, as a token may have been issued since.
   router.change("POST /accounts/:id/token", replace_token, key: :ignored)
-  router.change("DELETE /accounts/:id/token", revoke_token)
+  router.change("DELETE /accounts/:id/token", revoke_token, key: :ignored)
 }
 
 fn list_teams(_: SignedIn<Text>, paging: owned.Wanted<100>) -> Page<Team> {
@@ -72,8 +73,18 @@ fn move_engineer(admin: Staff<Text>, edit tx: Tx, id: Int, new: NewTeamId) -> Ac
     """))
 }
 
+fn check_token_is_stored(id: Int) {
+  if id == access.admin_id {
+    fail error.conflict(
+      "this account's token is the setting ADMIN_TOKEN, so change that setting and restart the server",
+      code: "set_by_admin_token",
+    )
+  }
+}
+
 // The account's last token stops working.
 fn replace_token(admin: Staff<Text>, edit tx: Tx, id: Int) -> http.Response {
+  check_token_is_stored(id)
   token = auth.new_token()
   tx.must_change(
     "update {access.accounts_for_admin(admin)} set token_hash = {token.hash} where id = {id}"
@@ -83,5 +94,6 @@ fn replace_token(admin: Staff<Text>, edit tx: Tx, id: Int) -> http.Response {
 
 // The account stays, since edits and signatures name it.
 fn revoke_token(admin: Staff<Text>, edit tx: Tx, id: Int) {
+  check_token_is_stored(id)
   tx.must_change("update {access.accounts_for_admin(admin)} set token_hash = null where id = {id}")
 }

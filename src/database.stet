@@ -257,5 +257,14 @@ pub Migrations is db.Schema {
           deferrable initially deferred for each row execute function signed_is_latest()
         """,
     ),
+    // Only ADMIN_TOKEN signs in as account 1, so changing that setting leaves no other way in.
+    db.step(
+      "first_admin_has_no_token",
+      """
+        update account set token_hash = null where id = 1;
+        alter table account
+          add constraint first_admin_has_no_token check (id <> 1 or token_hash is null)
+        """,
+    ),
   ]
 }

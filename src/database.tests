@@ -144,11 +144,22 @@ test "the database refuses a signature unless the counts are those of the findin
   })
 }
 
+test "the database refuses to store a token for account 1" {
+  with_server(() => {
+    execute("update account set token_hash = sha256('leak')") catch e {
+      expect e.cause is :constraint("first_admin_has_no_token")
+      return
+    }
+
+    panic("the database stored it")
+  })
+}
+
 // ## Databases that older builds wrote
 
-// The server starts on a database that had only its first `step_count` migrations, and these rows.
-fn with_upgrade(step_count: Int, rows: Sql, scene: fn()) {
-  test_db.run(main.main, database.Migrations.steps[..step_count], inserts: [rows], scene)
+// The server starts on a database that had these rows, and the migrations before signed_is_latest.
+fn with_upgrade(rows: Sql, scene: fn()) {
+  test_db.run(main.main, database.Migrations.steps[..30], inserts: [rows], scene)
 }
 
 // Of four analyses of one tree, the third was signed, and then the second. Each has two safeguards.
@@ -169,7 +180,7 @@ const signed_out_of_order: Sql = `
   `
 
 test "stored signatures stay as they are, and outdate the unsigned analyses before them" {
-  with_upgrade(30, signed_out_of_order, () => {
+  with_upgrade(signed_out_of_order, () => {
     statuses = [1, 2, 3, 4].map(id => admin().get("/analyses/{id}").text_at("status"))
     expect statuses == ["outdated", "superseded", "signed", "open"]
     expect admin().get("/analyses/2").text_at("statement") == "A correction"
@@ -184,7 +195,7 @@ test "a token that an older build issued for account 1 stops working, and no oth
       update account set token_hash = sha256(('the old token of account ' || id)::bytea);
     end $$
     """
-  with_upgrade(30, tokens, () => {
+  with_upgrade(tokens, () => {
     expect with_token("max", "the old token of account 2").get("/accounts").status() == 200
     expect with_token("leak", "the old token of account 1").get("/accounts").status() == 401
   })
