@@ -30,6 +30,7 @@ None.
 - Identical safeguards stay separate. A copy takes both, and removing one leaves the fault addressed.
 - Safeguards can only be changed while the analysis is open, and then by any reviewer.
 - A new analysis starts with no safeguards. A copy leaves out those whose fault has been edited (even if that was undone), has left the tree or has become sufficient alone, and those that are there already, with the same fault and description. The reviewer who copies one is recorded as its author.
+- A signature has to fit in a request of 256 KiB, which has room for 3,000 ids of any size, or some 25,000 of six digits. A number that's too large for 64 bits isn't taken for an id, and gets 400.
 - An analysis has one signature, which can't be withdrawn. To correct one, sign a new analysis of the tree.
 - Everyone with an account reads everything. Engineers edit their own team's causes, and only reviewers attach safeguards and sign.
 - An account's role never changes, and an engineer is in exactly one team.
