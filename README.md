@@ -102,7 +102,7 @@ The proofs stop at SQL. They don't say which rows a statement reads or writes, t
 
 **Only tested:**
 - Reading a tree from the database, storing the findings, and showing them. Generated trees are compared with a textbook model, both in memory and through the API, down to the counts and each weak point's backups.
-- Reading the facts that a signature is cleared on, and that the safeguards are still those when it's saved. Every two changes to them are tried between a reading and a signature.
+- Reading the facts that a signature is cleared on, and that the safeguards are still those when it's saved. Attaching, removing and copying are tried two at a time between a reading and a signature.
 - An analysis's status, an edit's `reopened` list, an analysis's `/edits`, and which safeguards are copied. Generated reviews are compared with a plain model. They have two teams, edits to faults and branches, handovers, safeguards that are attached, removed and copied, and restarts. A copy is also tried after each kind of edit.
 - That a token stops working once it's revoked or replaced, over generated histories of both, with repeated idempotency keys.
 - Opening a database from before the rules on later signatures and on account 1's token.
