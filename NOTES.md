@@ -7,29 +7,36 @@ None.
 1. Every combination that I'm shown really triggers the event.
 2. No single fault or pair of faults that triggers the event is missing, and no listed pair contains a fault that is sufficient alone.
 3. A cause that is reached through two branches counts as one cause, so backups that share it aren't taken for independent.
-4. Nobody can sign an analysis while a single sufficient fault has no safeguard.
+4. Nobody can sign an analysis while a single sufficient fault has no safeguard, or only safeguards that this same fault knocks out.
 5. A signature never vouches for logic that has changed: an edit anywhere in the tree reopens the signed analysis, and an analysis of older logic can't be signed.
-6. What was signed stays on record as it was, with its logic, results and safeguards.
+6. What was signed stays on record as it was, with its logic, results, safeguards and their supports.
 7. Only the team that maintains a cause can edit it, and no edit silently overwrites another.
 8. A signature is saved over exactly the safeguards that its signer named, whatever other reviewers are doing at that moment.
 9. No signature is accepted for an analysis once a later analysis of its tree has been signed.
 10. When I'm told that an account's token is revoked or replaced, no earlier token signs in as that account.
+11. A signature never vouches for a support that has changed, whatever is being edited at that moment.
+12. Every second fault that I'm shown really knocks the safeguard out, and none is missing.
 
 ## Other rules
 - A code is 1 to 64 lower-case letters, digits and hyphens, and never changes. Two codes are two causes, even if they describe the same part.
 - A branch has 1 to 3,000 inputs, which must exist already and can't lead back to it. Their order doesn't matter, and one that's given twice counts once.
 - An edit may turn a fault into a branch, or a branch into a fault.
-- Every change to a cause reopens the signed analyses that have it, even a new title, an edit that leaves the combinations as they were, or one that is later undone.
+- Every change to a cause reopens the signed analyses that have it, in their tree or in a safeguard's support, even a new title, an edit that leaves the combinations as they were, or one that is later undone.
 - An edit that changes nothing makes no revision and reopens nothing. Nor does handing a cause to another team.
 - Causes, trees, analyses, teams and accounts are never deleted.
-- An edit isn't refused for making some tree too large, even another team's. Analyzing that tree is, with 422, and no partial result is saved.
+- An edit isn't refused for making some tree too large, even another team's. Analyzing that tree is, with 422, and no partial result is saved. The same goes for a support that has grown too large to attach or copy.
 - Other writes can't keep a tree from being analyzed, and an analysis doesn't hold them up. If the tree is edited meanwhile, the analysis has the new logic or is outdated.
 - Running an analysis has its own idempotency keys. Replacing or revoking a token ignores them. Among the other writes, a key can only be used for one request.
 - A safeguard belongs to one basic fault in one analysis. Pairs and weak points may have safeguards on their faults, but don't need them for a signature.
-- One safeguard addresses a fault. Whether it's good enough is the signer's judgment, and its author may sign.
-- Identical safeguards stay separate. A copy takes both, and removing one leaves the fault addressed.
+- One safeguard that isn't defeated addresses a fault. Whether it's good enough is the signer's judgment, and its author may sign.
+- A safeguard's `fails_with` may be any team's fault or branch, inside or outside the tree. A null is the same as leaving it out.
+- A support adds nothing to its analysis's own causes, single faults, pairs, weak points or counts. A fault that's only in a support can't be given a safeguard.
+- An edit to a support counts once, however many safeguards have that cause, and only if it came after the revision that was kept. A safeguard that has been removed counts for nothing.
+- The supports of one analysis may have 3,000 different causes and 20,000 links between them. A cause and its links count once, even if the tree has them too. Attaching checks this last, after an unknown `fails_with`. A copy that's too large adds nothing, and only the safeguards that it would take count.
+- Identical safeguards stay separate. A copy takes both, and removing one leaves the other.
 - Safeguards can only be changed while the analysis is open, and then by any reviewer.
-- A new analysis starts with no safeguards. A copy leaves out those whose fault has been edited (even if that was undone), has left the tree or has become sufficient alone, and those that are there already, with the same fault and description. The reviewer who copies one is recorded as its author.
+- A new analysis starts with no safeguards. A copy leaves out those whose fault has been edited (even if that was undone), has left the tree or has become sufficient alone, and those that are there already, with the same fault, description and `fails_with`, or with none on both. The reviewer who copies one is recorded as its author.
+- A copy keeps `fails_with`, takes its support as it is now, and is judged afresh. So it may be defeated where the original wasn't, or the reverse.
 - A signature has to fit in a request of 256 KiB, which has room for 3,000 ids of any size, or some 25,000 of six digits. A number that's too large for 64 bits isn't taken for an id, and gets 400.
 - An analysis has one signature, which can't be withdrawn. To correct one, sign a new analysis of the tree.
 - Everyone with an account reads everything. Engineers edit their own team's causes, and only reviewers attach safeguards and sign.
