@@ -16,7 +16,7 @@ pub data Definition { code: Text, kind: Kind, inputs: List<Text> }
 // The same, with its inputs as positions in a Logic.
 pub data Cause { code: Text, kind: Kind, inputs: List<Int> }
 
-// The causes of one tree. The last is its unwanted event.
+// The causes of one tree, of which the last is its unwanted event, or those of several trees.
 pub type Logic { pub readonly causes: List<Cause> }
   claim @causes.size > 0
 
@@ -164,6 +164,30 @@ pub fn arrange(event: Str, definitions: [Definition]) -> Logic? {
   logic = try link(ordered)
   if logic.causes[logic.event()].code != event { return none }
   logic
+}
+
+// Builds one logic from the definitions of any number of trees, which may share causes. Returns
+// none if there are no definitions, they aren't whole, or they have a cycle.
+pub fn arrange_together(definitions: [Definition]) -> Logic? {
+  claim every heights: Map<Text, Int> {
+    if definitions.size > 0 and is_whole(definitions) and descends(definitions, heights) {
+      result is not none
+    }
+  }
+
+  claim if result is some(logic) {
+    every cause in logic.causes {
+      any drawn in definitions { is_as_drawn(logic.causes, cause, drawn) }
+    }
+  }
+
+  claim if result is some(logic) {
+    every drawn in definitions {
+      any cause in logic.causes { is_as_drawn(logic.causes, cause, drawn) }
+    }
+  }
+
+  link(try ordering.inputs_first(definitions))
 }
 
 // Says for each position whether its cause occurs when `fault` happens alone.

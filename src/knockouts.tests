@@ -1,0 +1,33 @@
+import ./drawings { Sketches, all_of, any_of, drawn_from, fault, minimal_cut_sets }
+import ./logic { Definition }
+
+fn together(drawn: [Definition]) -> Logic {
+  logic.arrange_together(drawn) else panic("it's whole, and has no cycle")
+}
+
+test "a safeguard is defeated only if its own fault is enough to knock it out" {
+  supports = together([
+    any_of("monitor", ["clock", "supply"]),
+    all_of("supply", ["battery", "mains"]),
+    fault("battery"),
+    fault("clock"),
+    fault("mains"),
+    fault("fuse"),
+  ])
+  guards =
+    ["clock", "mains", "fuse", "fet"].map(code => Guard { fault: code, fails_with: "monitor" })
+  expect defeated(supports, guards) == [true, false, false, false]
+  expect defeated(supports, [Guard { fault: "fuse", fails_with: "fuse" }]) == [true]
+}
+
+// Each cause, as the `fails_with` of a safeguard on each fault. No drawing has f5.
+fn all_guards(drawn: [Definition]) -> List<Guard> {
+  drawn.flat_map(cause => List.filled_by(6, at => Guard { fault: "f{at}", fails_with: cause.code }))
+}
+
+test "a safeguard is defeated if its fault is one of the textbook's cut sets" (sketches: Sketches) {
+  drawn = drawn_from(sketches)
+  guards = all_guards(drawn)
+  expect defeated(together(drawn.reversed()), guards)
+    == guards.map(guard => minimal_cut_sets(drawn, guard.fails_with).has([guard.fault]))
+}
