@@ -195,6 +195,15 @@ pub fn safeguards_for_reviewer(_: Reviewer) -> sql.Writable<Safeguards, sql.Ever
   Safeguards.rows()
 }
 
+pub type Supports {}
+Supports is tables.Shared { name = "support" }
+
+pub fn supports() -> sql.Rows<Supports> { Supports.rows().read_only() }
+
+pub fn supports_for_reviewer(_: Reviewer) -> sql.Writable<Supports, sql.Everyone> {
+  Supports.rows()
+}
+
 pub type Signatures {}
 Signatures is tables.Shared { name = "signature" }
 

@@ -266,5 +266,37 @@ pub Migrations is db.Schema {
           add constraint first_admin_has_no_token check (id <> 1 or token_hash is null)
         """,
     ),
+    // An analysis has a row of `support` for each cause that any of its safeguards' supports has.
+    // An older build would copy a defeated safeguard as a sound one, so it must not start.
+    db.step(
+      "create_support",
+      """
+        create table support (
+          analysis_id bigint not null references analysis,
+          code text collate "C" not null,
+          revision bigint not null,
+          primary key (analysis_id, code),
+          foreign key (code, revision) references cause_revision);
+        create index support_by_cause on support (code);
+        alter table safeguard
+          add column fails_with text collate "C",
+          add column is_defeated boolean not null default false,
+          add foreign key (analysis_id, fails_with) references support,
+          add constraint defeat_needs_a_support check (fails_with is not null or not is_defeated);
+        create index safeguard_by_support on safeguard (analysis_id, fails_with)
+          where fails_with is not null
+        """,
+    ).block_rollback(),
+    db_rules.on_update("support_is_final", "support", "false"),
+    db_rules.on_insert(
+      "signed_gains_no_support",
+      "support",
+      "not exists (select 1 from signature where signature.analysis_id = new.analysis_id)",
+    ),
+    db_rules.on_delete(
+      "signed_loses_no_support",
+      "support",
+      "not exists (select 1 from signature where signature.analysis_id = old.analysis_id)",
+    ),
   ]
 }

@@ -8,7 +8,7 @@ import ./database
 import ./drawings { all_of, fault }
 import ./helpers {
   admin, analyze, draw, draw_tree, new_engineer, new_reviewer, post_signature, put_cause, safeguard,
-  test_keys, with_server, with_token,
+  safeguard_with, test_keys, with_server, with_token,
 }
 import ./main
 
@@ -87,6 +87,20 @@ test "the database refuses to change what was signed" {
     )
     expect_refused("signature_is_final", "update signature set signer_id = 2")
     expect_refused("signature_is_kept", "delete from signature")
+  })
+}
+
+test "the database refuses to change a support that was signed" {
+  with_server(() => {
+    (ann, rita) = (new_engineer("ann"), new_reviewer("rita"))
+    draw_tree(ann, [fault("late"), fault("ram"), all_of("monitor", ["ram"]), fault("fire")])
+    path = analyze(rita, "fire")
+    expect safeguard_with(rita, path, "fire", "monitor").status() == 201
+    expect_refused("support_is_final", "update support set revision = 1")
+    expect post_signature(rita, path).status() == 201
+
+    expect_refused("signed_gains_no_support", "insert into support values (1, 'late', 1)")
+    expect_refused("signed_loses_no_support", "delete from support where code = 'ram'")
   })
 }
 
@@ -185,6 +199,16 @@ test "stored signatures stay as they are, and outdate the unsigned analyses befo
     expect statuses == ["outdated", "superseded", "signed", "open"]
     expect admin().get("/analyses/2").text_at("statement") == "A correction"
     expect admin().get("/analyses/3/safeguards").int_at("items.size") == 2
+  })
+}
+
+test "a stored safeguard has no support, isn't defeated, and still addresses its fault" {
+  with_upgrade(signed_out_of_order, () => {
+    stored = admin().get("/analyses/4/safeguards")
+    expect stored.json_at("items.0.is_defeated") == "false" and not stored.contains("fails_with")
+    path = "/analyses/4/safeguards/{stored.int_at("items.0.id")}"
+    expect admin().get("{path}/causes").json_at("items") == "[]"
+    expect post_signature(new_reviewer("sam"), "/analyses/4").status() == 201
   })
 }
 

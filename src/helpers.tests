@@ -84,6 +84,11 @@ pub fn safeguard(reviewer: TestClient, analysis: Str, fault: Str) -> Reply {
   reviewer.post("{analysis}/safeguards", body)
 }
 
+pub fn safeguard_with(reviewer: TestClient, analysis: Str, fault: Str, fails_with: Str) -> Reply {
+  body = json.object().put("fault", fault).put("description", "Guards {fault}")
+  reviewer.post("{analysis}/safeguards", body.put("fails_with", fails_with).finish())
+}
+
 pub fn safeguard_ids(reader: TestClient, analysis: Str) -> List<Int> {
   page = reader.get("{analysis}/safeguards")
   List.filled_by(page.int_at("items.size"), at => page.int_at("items.{at}.id"))

@@ -8,7 +8,7 @@ import server/scenarios { TestClient }
 import ./drawings { all_of, any_of, fault }
 import ./helpers {
   admin, analyze, analyze_and_sign, draw, draw_tree, new_engineer, new_reviewer, put_cause,
-  safeguard, safeguard_ids, test_keys, with_server,
+  safeguard, safeguard_ids, safeguard_with, test_keys, with_server,
 }
 
 with scenarios
@@ -30,6 +30,8 @@ fn set_up(name: Str) -> Customer {
     "\{\"from_analysis\":{signed.trim_prefix("/analyses/")}}",
   )
   _ = reviewer.delete("{path}/safeguards/{safeguard(reviewer, path, power).int_at("id")}")
+  id = safeguard_with(reviewer, path, power, "{name}-coil").int_at("id")
+  _ = reviewer.get("{path}/safeguards/{id}/causes")
   Customer {
     people: [engineer, reviewer],
     staff: [admin()],

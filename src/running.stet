@@ -49,8 +49,7 @@ pub fn logic_of(event: Str, drawn: [Drawn]) -> Logic {
 
 data TreeSize is Row { cause_count: Int, link_count: Int }
 
-fn read_tree(edit tx: Tx, event: Code) -> List<Drawn> {
-  rows = trees.causes_of(edit tx, event)
+pub fn check_size(edit tx: Tx, rows: sql.Rows<causes.Cause>, subject: Literal) {
   size = row.required(tx.one<TreeSize>("""
     select count(*) as cause_count, coalesce(sum(cardinality(inputs)), 0) as link_count
     from {rows} cause
@@ -59,11 +58,15 @@ fn read_tree(edit tx: Tx, event: Code) -> List<Drawn> {
   if size.cause_count > max_causes or size.link_count > max_links {
     fail error.new(
       422,
-      "a tree can have {max_causes} causes and {max_links} links",
+      "{subject} can have {max_causes} causes and {max_links} links",
       code: "tree_too_large",
     )
   }
+}
 
+fn read_tree(edit tx: Tx, event: Code) -> List<Drawn> {
+  rows = trees.causes_of(edit tx, event)
+  check_size(edit tx, rows, "a tree")
   tx.all<Drawn>("select code, revision, kind, inputs from {rows} cause")
 }
 

@@ -10,7 +10,9 @@ import server/row_ids { Id }
 import server/verbs { Verbs }
 import ./access { Reviewer, Safeguards }
 import ./analyses
-import ./causes { Code }
+import ./causes { Code, Revision }
+import ./knockouts { Guard }
+import ./supports
 import ./words { Prose }
 
 pub fn add_routes(edit router: http.Router<Text>) {
@@ -18,12 +20,15 @@ pub fn add_routes(edit router: http.Router<Text>) {
   router.change("POST /analyses/:id/safeguards", attach)
   router.change("POST /analyses/:id/safeguards/copies", copy_over)
   router.change("DELETE /analyses/:id/safeguards/:safeguard_id", remove)
+  router.query("GET /analyses/:id/safeguards/:safeguard_id/causes", list_causes)
 }
 
 data Safeguard is Json, Row {
   id: Id<Safeguards>,
   fault: Text,
   description: Text,
+  fails_with: Text?,
+  is_defeated: Bool,  // Its own fault, alone, brings about `fails_with`.
   reviewer_id: Int,
   made_at: Moment,
   copied_from: Int?,  // an analysis
@@ -44,7 +49,23 @@ fn list_safeguards(
   tx.page<Safeguard>(rows, "id", paging.page())
 }
 
-data NewSafeguard is Json { fault: Code, description: Prose }
+// Fails with 404 if the analysis has no such safeguard.
+fn get(edit tx: Tx, id: Int, safeguard_id: Int) -> Safeguard {
+  error.found(tx.find<Safeguard>(access.safeguards().where("analysis_id = {id}"), safeguard_id))
+}
+
+fn list_causes(
+  _: SignedIn<Text>,
+  edit tx: Tx,
+  id: Int,
+  safeguard_id: Int,
+  paging: owned.Wanted<100>,
+) -> Page<Revision> {
+  rows = supports.causes_of(id, get(edit tx, id, safeguard_id).fails_with)
+  tx.page<Revision>(rows, "code", paging.page())
+}
+
+data NewSafeguard is Json { fault: Code, description: Prose, fails_with: Code? = none }
 
 fn attach(reviewer: Reviewer, edit tx: Tx, id: Int, new: NewSafeguard) -> Created<Safeguard> {
   _ = analyses.get_open(edit tx, id)
@@ -53,18 +74,28 @@ fn attach(reviewer: Reviewer, edit tx: Tx, id: Int, new: NewSafeguard) -> Create
     where analysis_id = {id} and code = {new.fault} and kind = 'fault'
     """)
   fault = error.check_field("fault", found, "isn't a fault of this analysis")
+
+  var is_defeated = false
+  if new.fails_with is some(fails_with) {
+    _ = error.check_field("fails_with", causes.find(edit tx, fails_with), "isn't a cause's code")
+    is_defeated = supports.keep(reviewer, edit tx, id, [Guard { fault, fails_with }])[0]
+  }
+
   Created(row.required(tx.execute_one<Safeguard>("""
-    insert into {access.safeguards_for_reviewer(reviewer)} (analysis_id, fault, description, reviewer_id)
-    values ({id}, {fault}, {new.description}, {reviewer.id}) returning *
+    insert into {access.safeguards_for_reviewer(reviewer)}
+      (analysis_id, fault, description, fails_with, is_defeated, reviewer_id)
+    values ({id}, {fault}, {new.description}, {new.fails_with}, {is_defeated}, {reviewer.id})
+    returning *
     """)))
 }
 
 fn remove(reviewer: Reviewer, edit tx: Tx, id: Int, safeguard_id: Int) {
   _ = analyses.get_open(edit tx, id)
-  tx.must_change("""
+  removed = error.found(tx.execute_one<Safeguard>("""
     delete from {access.safeguards_for_reviewer(reviewer)}
-    where id = {safeguard_id} and analysis_id = {id}
-    """)
+    where id = {safeguard_id} and analysis_id = {id} returning *
+    """))
+  if removed.fails_with is not none { supports.drop_unused(reviewer, edit tx, id) }
 }
 
 data Source is Json { from_analysis: Int }

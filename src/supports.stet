@@ -1,0 +1,89 @@
+// A safeguard's support is the cause that it fails with and all that's beneath it, as they were
+// when it was attached.
+//
+// Safeguards only change while their analysis is open, and then all that it keeps is current. So
+// its supports agree on each cause's revision, and it stores each cause once, however many of its
+// safeguards have it. One safeguard's support is what its `fails_with` reaches among those.
+import sql
+import server/db { Tx }
+import ./access { Reviewer }
+import ./causes { Cause, Reached, Revision }
+import ./knockouts { Guard }
+import ./logic { Definition }
+import ./running { Drawn }
+
+// The causes of all the analysis's supports.
+fn kept_by(analysis_id: Int) -> sql.Rows<Revision> {
+  """
+    select cause_revision.* from {access.supports()} join {access.revisions()} using (code, revision)
+    where analysis_id = {analysis_id}
+    """
+}
+
+// The causes in `tops` and all that are below them, going by the revisions that were kept.
+fn reached_from(analysis_id: Int, tops: [Text]) -> sql.Rows<Reached> {
+  """
+    with recursive reached (code) as (
+      select unnest({tops}::text[]) collate "C"
+      union
+      select unnest((select inputs from {kept_by(analysis_id)} kept where kept.code = reached.code))
+      from reached)
+    select code from reached
+    """
+}
+
+// The support of one of the analysis's safeguards.
+pub fn causes_of(analysis_id: Int, fails_with: Text?) -> sql.Rows<Revision> {
+  tops: List<Text> = if fails_with is some(code) { [code] } else { [] }
+  """
+    select kept.*
+    from {reached_from(analysis_id, tops)} reached join {kept_by(analysis_id)} kept using (code)
+    """
+}
+
+// Keeps the supports of safeguards that are being added to an open analysis, and says for each
+// whether it's defeated. Fails with 422 if the analysis's supports would then be too large.
+pub fn keep(reviewer: Reviewer, edit tx: Tx, analysis_id: Int, guards: [Guard]) -> List<Bool> {
+  if guards.is_empty() { return [] }
+  reached = causes.reached_from(guards.map(guard => copy guard.fails_with))
+  together: sql.Rows<Cause> = """
+    select cause.* from (
+        select code from {reached} reached
+        union select code from {access.supports()} where analysis_id = {analysis_id}) codes
+      join {causes.current()} cause using (code)
+    """
+  running.check_size(edit tx, together, "the supports of an analysis")
+
+  drawn = tx.all<Drawn>("""
+    select code, revision, kind, inputs from {reached} reached join {causes.current()} cause using (code)
+    """)
+  (codes, revisions) = (drawn.map(each => copy each.code), drawn.map(each => each.revision))
+  tx.execute("""
+    insert into {access.supports_for_reviewer(reviewer)} (analysis_id, code, revision)
+    select {analysis_id}, code, revision
+    from unnest({codes}::text[], {revisions}::bigint[]) as drawn (code, revision)
+    on conflict (analysis_id, code) do nothing
+    """)
+
+  definitions =
+    drawn.map(each => Definition { code: each.code, kind: each.kind, inputs: each.inputs })
+  supports =
+    logic.arrange_together(definitions) else panic("the catalog is whole, and has no cycle")
+  knockouts.defeated(supports, guards)
+}
+
+// After a safeguard is removed, this drops the causes that no other has in its support.
+pub fn drop_unused(reviewer: Reviewer, edit tx: Tx, analysis_id: Int) {
+  tops = tx.all<Text>("""
+    select distinct fails_with from {access.safeguards()}
+    where analysis_id = {analysis_id} and fails_with is not null
+    """)
+  unused = tx.all<Text>("""
+    select code from {access.supports()} where analysis_id = {analysis_id}
+    except select code from {reached_from(analysis_id, tops)} reached
+    """)
+  tx.execute("""
+    delete from {access.supports_for_reviewer(reviewer)}
+    where analysis_id = {analysis_id} and code = any({unused})
+    """)
+}

@@ -1,0 +1,112 @@
+import json
+import keys
+import server/scenarios { Reply, TestClient }
+import ./drawings { all_of, any_of, fault }
+import ./helpers {
+  analyze, conflict, draw, draw_tree, new_engineer, new_reviewer, post_signature, put_cause,
+  safeguard, safeguard_ids, safeguard_with, test_keys, with_server,
+}
+
+with scenarios
+with Keys, keys.KeyChecks = test_keys()
+
+// Ann maintains the tree of "runaway", and Bo's team the monitor. `path` is that of analysis 1.
+data Robot { ann: TestClient, bo: TestClient, rita: TestClient, path: Text }
+
+fn new_robot() -> Robot {
+  (ann, bo, rita) = (new_engineer("ann"), new_engineer("bo"), new_reviewer("rita"))
+  draw(ann, ["battery", "clock", "fet", "mains", "ram"].map(code => fault(code)))
+  draw_tree(ann, [any_of("runaway", ["clock", "fet", "mains"])])
+  draw(bo, [all_of("supply", ["battery", "mains"]), any_of("monitor", ["clock", "ram", "supply"])])
+  Robot { ann, bo, rita, path: analyze(rita, "runaway") }
+}
+
+fn Robot.attach(self, code: Str, fails_with: Str) -> Reply {
+  safeguard_with(@rita, @path, code, fails_with)
+}
+
+// The monitor guards clock, fet and mains, and then clock gets a safeguard that's only words.
+fn Robot.attach_four(self) -> List<Int> {
+  for code in ["clock", "fet", "mains"] { expect @attach(code, "monitor").status() == 201 }
+  expect safeguard(@rita, @path, "clock").status() == 201
+  safeguard_ids(@rita, @path)
+}
+
+// One field of each item of a list.
+fn Robot.column(self, path: Str, field: Str) -> List<Text> {
+  page = @ann.get(path)
+  List.filled_by(
+    page.int_at("items.size"),
+    at => page.json_at("items.{at}.{field}").trim_chars("\""),
+  )
+}
+
+fn Robot.support(self, id: Int) -> List<Text> { @column("{@path}/safeguards/{id}/causes", "code") }
+
+// Either source alone now takes out the supply.
+fn Robot.rewire(self) -> Reply { put_cause(@bo, 1, any_of("supply", ["battery", "mains"])) }
+
+fn Robot.retitle(self, code: Str, revision: Int) -> Reply {
+  body =
+    json.object().put("revision", revision).put("title", "Take {revision}").put("kind", "fault")
+  @ann.put("/causes/{code}", body.finish())
+}
+
+const whole_monitor: List<Text> = ["battery", "clock", "mains", "monitor", "ram", "supply"]
+
+// ## Attaching
+
+test "a safeguard shows what it fails with, whether it's defeated, and its support" {
+  with_server(() => {
+    robot = new_robot()
+    [g1, g2, g3, g4] = robot.attach_four() else panic("there are four")
+    list = "{robot.path}/safeguards"
+    expect robot.column(list, "is_defeated") == ["true", "false", "false", "false"]
+    expect robot.column("{list}?fault=fet", "fails_with") == ["monitor"]
+    expect not robot.ann.get(list).json_at("items.3").contains("fails_with")
+
+    expect [g1, g2, g3].all(id => robot.support(id) == whole_monitor)
+    expect robot.support(g4) == []
+    expect robot.ann.get("{list}/{g2}/causes").json_at("items.1")
+      == robot.ann.get("{robot.path}/causes").json_at("items.0")
+    for other in [analyze(robot.ann, "runaway"), "/analyses/9"] {
+      expect robot.ann.get("{other}/safeguards/{g2}/causes").status() == 404
+    }
+  })
+}
+
+test "a safeguard may fail with any cause, inside or outside the tree" {
+  with_server(() => {
+    robot = new_robot()
+    for code in ["nothing", "Not a code", ""] {
+      refused = robot.attach("fet", code)
+      expect refused.status() == 400 and refused.text_at("field") == "fails_with"
+    }
+
+    verdicts =
+      ["fet", "runaway", "ram"].map(code => robot.attach("fet", code).json_at("is_defeated"))
+    expect verdicts == ["true", "true", "false"]
+    expect safeguard_ids(robot.rita, robot.path).map(id => robot.support(id))
+      == [["fet"], ["clock", "fet", "mains", "runaway"], ["ram"]]
+
+    // A fault that's only in a support isn't one of the analysis's.
+    for refused in [safeguard(robot.rita, robot.path, "ram"), robot.attach("ram", "nothing")] {
+      expect refused.status() == 400 and refused.text_at("field") == "fault"
+    }
+
+    expect robot.retitle("fet", 1).status() == 200
+    expect conflict(robot.attach("fet", "nothing")) == "not_open"
+  })
+}
+
+test "removing a safeguard leaves whole the supports that shared its causes" {
+  with_server(() => {
+    robot = new_robot()
+    ids = ["monitor", "monitor", "supply"].map(code => robot.attach("fet", code).int_at("id"))
+    expect robot.rita.delete("{robot.path}/safeguards/{ids[0]}").status() == 204
+    expect robot.support(ids[1]) == whole_monitor
+    expect robot.rita.delete("{robot.path}/safeguards/{ids[1]}").status() == 204
+    expect robot.support(ids[2]) == ["battery", "mains", "supply"]
+    expect robot.ann.get("{robot.path}/safeguards/{ids[1]}/causes").status() == 404
+  })
+}
