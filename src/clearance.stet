@@ -13,40 +13,52 @@ pub type Status =
 pub Status is Json
 pub Status is Row
 
-// What's stored about an analysis. `safeguarded` has the fault of each of its safeguards.
+pub data Attached is Row { id: Int, fault: Text, is_defeated: Bool }
+
+// What's stored about an analysis.
 pub data Review {
   analysis_id: Int,
   status: Status,
   singles: List<Text>,
-  safeguarded: Set<Text>,
-  safeguard_ids: List<Int>,
+  safeguards: List<Attached>,
+}
+
+spec fn is_addressed(review: Review, fault: Text) -> Bool {
+  any each in review.safeguards { each.fault == fault and not each.is_defeated }
+}
+
+spec fn has_safeguard(review: Review, id: Int) -> Bool {
+  any each in review.safeguards { each.id == id }
 }
 
 // A signature can only be saved with one of these. `named_ids` has the safeguards that its signer
 // read. A safeguard never changes and its id is never used again, so an id stands for its words.
 pub type Clearance { pub readonly review: Review, pub readonly named_ids: List<Int> }
   claim @review.status == :open
-  claim every fault in @review.singles { @review.safeguarded.has(fault) }
+  claim every fault in @review.singles { is_addressed(@review, fault) }
 
   // It covers no safeguard that its signer didn't read, and none that they relied on has gone.
-  claim every id in @review.safeguard_ids { @named_ids.has(id) }
-  claim every id in @named_ids { @review.safeguard_ids.has(id) }
+  claim every each in @review.safeguards { @named_ids.has(each.id) }
+  claim every id in @named_ids { has_safeguard(@review, id) }
 
 pub type Verdict = cleared(Clearance) | closed(Status) | unaddressed(Int) | safeguards_differ
 
 pub fn judge(take review: Review, named_ids: [Int]) -> Verdict {
   claim (result is :cleared(_))
     == ((old review).status == :open
-      and (old review).singles.all(fault => (old review).safeguarded.has(fault))
-      and (old review).safeguard_ids.all(id => named_ids.has(id))
-      and named_ids.all(id => (old review).safeguard_ids.has(id)))
+      and (old review).singles.all(fault => is_addressed(old review, fault))
+      and (old review).safeguards.all(each => named_ids.has(each.id))
+      and named_ids.all(id => has_safeguard(old review, id)))
   claim if result is :cleared(clearance) {
     identical(clearance.review, old review) and clearance.named_ids == named_ids
   }
 
   if review.status != :open { return :closed(review.status) }
-  unaddressed = review.singles.count(fault => not review.safeguarded.has(fault))
+  sound = review.safeguards.filter(each => not each.is_defeated)
+  addressed = Set.of(sound.map(each => copy each.fault))
+  unaddressed = review.singles.count(fault => not addressed.has(fault))
   if unaddressed > 0 { return :unaddressed(unaddressed) }
-  if Set.of(named_ids) != Set.of(review.safeguard_ids) { return :safeguards_differ }
+  ids = review.safeguards.map(each => each.id)
+  if Set.of(named_ids) != Set.of(ids) { return :safeguards_differ }
   :cleared(Clearance { review, named_ids })
 }

@@ -298,5 +298,18 @@ pub Migrations is db.Schema {
       "support",
       "not exists (select 1 from signature where signature.analysis_id = old.analysis_id)",
     ),
+    db_rules.always(
+      "signed_singles_are_addressed_undefeated",
+      "signature",
+      """
+        not exists (
+          select 1 from finding
+          where finding.analysis_id = signature.analysis_id and finding.is_single and not exists (
+            select 1 from safeguard
+            where safeguard.analysis_id = finding.analysis_id and safeguard.fault = finding.code
+              and not safeguard.is_defeated))
+        """,
+    ),
+    db_rules.drop("signed_singles_are_addressed"),
   ]
 }

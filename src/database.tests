@@ -47,6 +47,19 @@ test "the database refuses a signature over a bare single fault, or over older l
   })
 }
 
+test "the database refuses a signature while a single fault has only defeated safeguards" {
+  with_server(() => {
+    (ann, rita) = (new_engineer("ann"), new_reviewer("rita"))
+    draw_tree(ann, [fault("ram"), fault("fire")])
+    path = analyze(rita, "fire")
+    expect safeguard_with(rita, path, "fire", "fire").status() == 201
+    expect_refused("signed_singles_are_addressed_undefeated", sign_first)
+
+    expect safeguard_with(rita, path, "fire", "ram").status() == 201
+    execute(sign_first)
+  })
+}
+
 test "the database refuses a signature once a later analysis of that tree has one" {
   with_server(() => {
     (ann, rita) = (new_engineer("ann"), new_reviewer("rita"))

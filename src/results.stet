@@ -57,7 +57,8 @@ fn list_singles(_: SignedIn<Text>, edit tx: Tx, id: Int, paging: Paging) -> Page
   rows: sql.Rows<Single> = """
     select code as fault, title, exists (
         select 1 from {access.safeguards()}
-        where safeguard.analysis_id = {id} and safeguard.fault = result.code) as is_addressed
+        where safeguard.analysis_id = {id} and safeguard.fault = result.code
+          and not safeguard.is_defeated) as is_addressed
     from {results} result where is_single
     """
   tx.page<Single>(rows, "fault", paging.page())

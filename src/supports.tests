@@ -4,7 +4,7 @@ import server/scenarios { Reply, TestClient }
 import ./drawings { all_of, any_of, fault }
 import ./helpers {
   analyze, conflict, draw, draw_tree, new_engineer, new_reviewer, post_signature, put_cause,
-  safeguard, safeguard_ids, safeguard_with, test_keys, with_server,
+  safeguard, safeguard_ids, safeguard_with, sign_naming, test_keys, with_server,
 }
 
 with scenarios
@@ -108,5 +108,34 @@ test "removing a safeguard leaves whole the supports that shared its causes" {
     expect robot.rita.delete("{robot.path}/safeguards/{ids[1]}").status() == 204
     expect robot.support(ids[2]) == ["battery", "mains", "supply"]
     expect robot.ann.get("{robot.path}/safeguards/{ids[1]}/causes").status() == 404
+  })
+}
+
+// ## Signing
+
+test "a defeated safeguard doesn't address its fault, but a signature has to name it" {
+  with_server(() => {
+    robot = new_robot()
+    (rita, path) = (robot.rita, robot.path)
+    [g1, g2, g3] = ["clock", "fet", "mains"].map(code => robot.attach(code, "monitor").int_at("id"))
+      else panic("there are three")
+    expect robot.column("{path}/singles", "fault") == ["clock", "fet", "mains"]
+    expect robot.column("{path}/singles", "is_addressed") == ["false", "true", "true"]
+    refused = sign_naming(rita, path, [g1, g2, g3])
+    expect conflict(refused) == "unaddressed_faults"
+    expect refused.text_at("error")
+      == "single faults that have no safeguard, or only defeated ones: 1"
+
+    words = safeguard(rita, path, "clock")
+    expect words.json_at("is_defeated") == "false"
+    expect robot.column("{path}/singles", "is_addressed") == ["true", "true", "true"]
+    g4 = words.int_at("id")
+    expect conflict(sign_naming(rita, path, [g2, g3, g4])) == "safeguards_differ"
+
+    signed = sign_naming(rita, path, [g1, g2, g3, g4])
+    expect signed.status() == 201
+    expect ["single", "pair", "weak_point"].map(kind => signed.int_at("{kind}_count")) == [3, 0, 0]
+    expect robot.column("{path}/causes", "code") == ["clock", "fet", "mains", "runaway"]
+    expect ["pairs", "weak-points"].all(list => robot.column("{path}/{list}", "fault") == [])
   })
 }
