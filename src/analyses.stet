@@ -37,8 +37,19 @@ pub data Analysis is Json, Row {
   statement: Text?,
 }
 
+data Kept is Row { analysis_id: Int, code: Text, revision: Int }
+
+// The revisions that each analysis rests on: those of its tree, and those of its safeguards'
+// supports. A cause that's in both has two rows.
+fn kept() -> sql.Rows<Kept> {
+  """
+    select analysis_id, code, revision from {access.findings()}
+    union all select analysis_id, code, revision from {access.supports()}
+    """
+}
+
 // The status is never stored, so an edit can't forget to reopen an analysis. An edit that adds a
-// cause to a tree, or takes one out, is a revision of a branch that was already in it.
+// cause to a tree or a support, or takes one out, is a revision of a branch that was already in it.
 //
 // `last_signed` only depends on the event, so a list can look it up once for each tree.
 fn with_status() -> sql.Rows<Analysis> {
@@ -48,8 +59,8 @@ fn with_status() -> sql.Rows<Analysis> {
         when analysis.id < last_signed.id
           then case when signer_id is null then 'outdated' else 'superseded' end
         when exists (
-          select 1 from {access.findings()} join {access.causes()} using (code)
-          where finding.analysis_id = analysis.id and cause.revision <> finding.revision)
+          select 1 from {kept()} kept join {access.causes()} using (code)
+          where kept.analysis_id = analysis.id and cause.revision <> kept.revision)
           then case when signer_id is null then 'outdated' else 'reopened' end
         when signer_id is null then 'open'
         else 'signed'
@@ -62,11 +73,9 @@ fn with_status() -> sql.Rows<Analysis> {
     """
 }
 
-// The analyses whose tree had this cause in it.
+// The analyses that have this cause in their tree, or in a support.
 fn containing(code: Str) -> sql.Rows<Analysis> {
-  with_status().where(
-    "id in (select finding.analysis_id from {access.findings()} where finding.code = {code})"
-  )
+  with_status().where("id in (select kept.analysis_id from {kept()} kept where kept.code = {code})")
 }
 
 // The ids of the analyses that an edit to this cause would reopen.
@@ -141,7 +150,7 @@ fn list_analyses(_: SignedIn<Text>, filter: Filter, paging: owned.Wanted<100>) -
 
 fn show_analysis(_: SignedIn<Text>, edit tx: Tx, id: Int) -> Analysis { get(edit tx, id) }
 
-// The edits that have been made to its causes since it was run.
+// The edits that have been made to its causes, and to its supports', since it kept them.
 fn list_edits(
   _: SignedIn<Text>,
   edit tx: Tx,
@@ -150,8 +159,10 @@ fn list_edits(
 ) -> Page<Revision> {
   check_exists(edit tx, id)
   rows: sql.Rows<Revision> = """
-    select cause_revision.* from {access.findings()} join {access.revisions()} using (code)
-    where analysis_id = {id} and cause_revision.revision > finding.revision
+    select cause_revision.*
+    from (select code, min(revision) as revision from {kept()} kept where analysis_id = {id} group by code) kept
+      join {access.revisions()} using (code)
+    where cause_revision.revision > kept.revision
     """
   tx.page<Revision>(rows, "made_at, code, revision", paging.page())
 }

@@ -2,12 +2,13 @@
 import json { Json }
 import sql { Row }
 
-// Only an open analysis can be signed, or have its safeguards changed.
+// Only an open analysis can be signed, or have its safeguards changed. Its logic is its tree and
+// its safeguards' supports.
 pub type Status =
   | open        // It isn't signed yet.
-  | outdated    // It isn't signed, and its tree was edited, or a later analysis of it was signed.
-  | signed      // Its tree is still as it was signed.
-  | reopened    // Its tree was edited after it was signed.
+  | outdated    // It isn't signed, and its logic was edited, or a later one of its tree was signed.
+  | signed      // Its logic is still as it was signed.
+  | reopened    // Its logic was edited after it was signed.
   | superseded  // It was signed, and so has a later analysis of its tree been.
 
 pub Status is Json

@@ -311,5 +311,60 @@ pub Migrations is db.Schema {
         """,
     ),
     db_rules.drop("signed_singles_are_addressed"),
+    // check_signed_tree now treats the supports' causes as it does the tree's. It locks both in one
+    // statement, so that two signatures can't take them in different orders.
+    db.step(
+      "check_signed_supports",
+      """
+        create or replace function check_signed_tree() returns trigger
+        language plpgsql set search_path from current as $$
+        begin
+          perform from analysis where id = new.analysis_id for update;
+          update cause set revision = revision where code in (
+            select code from cause where code in (
+              select code from finding where analysis_id = new.analysis_id
+              union all select code from support where analysis_id = new.analysis_id)
+            order by code for no key update);
+
+          if exists (
+            select 1 from finding join cause using (code)
+            where analysis_id = new.analysis_id and cause.revision <> finding.revision
+            union all
+            select 1 from support join cause using (code)
+            where analysis_id = new.analysis_id and cause.revision <> support.revision)
+          then
+            raise sqlstate '23R01' using constraint = 'signed_logic_is_current',
+              message = 'the transaction would break the rule signed_logic_is_current';
+          end if;
+
+          if array(select code from finding where analysis_id = new.analysis_id order by code)
+            <> array(
+              select event from analysis where id = new.analysis_id
+              union
+              select unnest(inputs) collate "C" from finding join cause_revision using (code, revision)
+              where analysis_id = new.analysis_id
+              order by 1)
+          then
+            raise sqlstate '23R01' using constraint = 'signed_tree_is_whole',
+              message = 'the transaction would break the rule signed_tree_is_whole';
+          end if;
+
+          if array(select code from support where analysis_id = new.analysis_id order by code)
+            <> array(
+              select fails_with from safeguard
+              where analysis_id = new.analysis_id and fails_with is not null
+              union
+              select unnest(inputs) collate "C" from support join cause_revision using (code, revision)
+              where analysis_id = new.analysis_id
+              order by 1)
+          then
+            raise sqlstate '23R01' using constraint = 'signed_supports_are_whole',
+              message = 'the transaction would break the rule signed_supports_are_whole';
+          end if;
+
+          return null;
+        end $$
+        """,
+    ),
   ]
 }

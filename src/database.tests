@@ -60,6 +60,23 @@ test "the database refuses a signature while a single fault has only defeated sa
   })
 }
 
+test "the database refuses a signature over a support that's out of date, or isn't whole" {
+  with_server(() => {
+    (ann, rita) = (new_engineer("ann"), new_reviewer("rita"))
+    draw_tree(ann, [fault("stray"), fault("ram"), all_of("monitor", ["ram"]), fault("fire")])
+    expect safeguard_with(rita, analyze(rita, "fire"), "fire", "monitor").status() == 201
+    execute("delete from support where code = 'ram'")
+    expect_refused("signed_supports_are_whole", sign_first)
+
+    execute("insert into support values (1, 'ram', 1), (1, 'stray', 1)")
+    expect_refused("signed_supports_are_whole", sign_first)
+
+    execute("delete from support where code = 'stray'")
+    expect put_cause(ann, 1, all_of("ram", ["fire"])).status() == 200
+    expect_refused("signed_logic_is_current", sign_first)
+  })
+}
+
 test "the database refuses a signature once a later analysis of that tree has one" {
   with_server(() => {
     (ann, rita) = (new_engineer("ann"), new_reviewer("rita"))

@@ -1,10 +1,13 @@
 import json
 import keys
+import tasks
+import server/db
 import server/scenarios { Reply, TestClient }
+import server/test_db
 import ./drawings { all_of, any_of, fault }
 import ./helpers {
-  analyze, conflict, draw, draw_tree, new_engineer, new_reviewer, post_signature, put_cause,
-  safeguard, safeguard_ids, safeguard_with, sign_naming, test_keys, with_server,
+  analyze, conflict, count_tries, draw, draw_tree, new_engineer, new_reviewer, post_signature,
+  put_cause, safeguard, safeguard_ids, safeguard_with, sign_naming, test_keys, with_server,
 }
 
 with scenarios
@@ -14,7 +17,7 @@ with Keys, keys.KeyChecks = test_keys()
 data Robot { ann: TestClient, bo: TestClient, rita: TestClient, path: Text }
 
 fn new_robot() -> Robot {
-  (ann, bo, rita) = (new_engineer("ann"), new_engineer("bo"), new_reviewer("rita"))
+  (ann, rita, bo) = (new_engineer("ann"), new_reviewer("rita"), new_engineer("bo"))
   draw(ann, ["battery", "clock", "fet", "mains", "ram"].map(code => fault(code)))
   draw_tree(ann, [any_of("runaway", ["clock", "fet", "mains"])])
   draw(bo, [all_of("supply", ["battery", "mains"]), any_of("monitor", ["clock", "ram", "supply"])])
@@ -42,6 +45,8 @@ fn Robot.column(self, path: Str, field: Str) -> List<Text> {
 }
 
 fn Robot.support(self, id: Int) -> List<Text> { @column("{@path}/safeguards/{id}/causes", "code") }
+
+fn Robot.status(self) -> Text { @ann.get(@path).text_at("status") }
 
 // Either source alone now takes out the supply.
 fn Robot.rewire(self) -> Reply { put_cause(@bo, 1, any_of("supply", ["battery", "mains"])) }
@@ -137,5 +142,153 @@ test "a defeated safeguard doesn't address its fault, but a signature has to nam
     expect ["single", "pair", "weak_point"].map(kind => signed.int_at("{kind}_count")) == [3, 0, 0]
     expect robot.column("{path}/causes", "code") == ["clock", "fet", "mains", "runaway"]
     expect ["pairs", "weak-points"].all(list => robot.column("{path}/{list}", "fault") == [])
+  })
+}
+
+// ## Edits
+
+test "an edit to a support reopens a signed analysis once, and leaves the support as it was" {
+  with_server(() => {
+    robot = new_robot()
+    ids = robot.attach_four()
+    expect post_signature(robot.rita, robot.path).status() == 201
+    expect robot.rewire().json_at("reopened") == "[1]"
+    expect robot.status() == "reopened"
+    expect robot.column("{robot.path}/edits", "code") == ["supply"]
+    expect robot.column("/analyses?cause=supply", "id") == ["1"]
+
+    list = "{robot.path}/safeguards"
+    expect robot.column(list, "is_defeated") == ["true", "false", "false", "false"]
+    expect ids.map(id => robot.support(id)) == [whole_monitor, whole_monitor, whole_monitor, []]
+    expect robot.column("{list}/{ids[2]}/causes", "revision") == ["1", "1", "1", "1", "1", "1"]
+  })
+}
+
+test "an edit to a cause that's in both the tree and a support counts once" {
+  with_server(() => {
+    robot = new_robot()
+    _ = robot.attach_four()
+    expect post_signature(robot.rita, robot.path).status() == 201
+    expect robot.retitle("clock", 1).json_at("reopened") == "[1]"
+    expect robot.column("{robot.path}/edits", "code") == ["clock"]
+    expect robot.column("/analyses?cause=clock", "id") == ["1"]
+  })
+}
+
+test "an edit counts only if it comes while the safeguard is attached" {
+  with_server(() => {
+    robot = new_robot()
+    (list, edits) = ("{robot.path}/safeguards", "{robot.path}/edits")
+    expect robot.retitle("ram", 1).status() == 200 and robot.status() == "open"
+    first = robot.attach("fet", "monitor").int_at("id")
+    expect robot.column("{list}/{first}/causes", "revision") == ["1", "1", "1", "1", "2", "1"]
+    expect robot.status() == "open" and robot.column(edits, "code") == []
+
+    expect robot.rita.delete("{list}/{first}").status() == 204
+    expect robot.retitle("ram", 2).status() == 200 and robot.status() == "open"
+    expect robot.column("/analyses?cause=ram", "id") == []
+
+    second = robot.attach("fet", "monitor").int_at("id")
+    expect robot.retitle("battery", 1).json_at("reopened") == "[]"
+    expect robot.status() == "outdated" and robot.column(edits, "code") == ["battery"]
+    expect conflict(robot.rita.delete("{list}/{second}")) == "not_open"
+  })
+}
+
+// ## Races
+
+// Runs both at the same moment, in either order.
+fn race(first: concurrent fn() -> Reply, second: concurrent fn() -> Reply) -> (Reply, Reply) {
+  at = each(0, 1)
+  replies =
+    simulate(only: [], () => tasks.map_index(2, i => if i == at { first() } else { second() }))
+  (copy replies[at], copy replies[1 - at])
+}
+
+test "if an edit to a support races a signature, that's refused or the edit reports reopening it" {
+  with_server(() => {
+    robot = new_robot()
+    ids = robot.attach_four()
+    (signed, edited) =
+      race(() => sign_naming(robot.rita, robot.path, ids), () => robot.retitle("ram", 1))
+    outcome = (edited.json_at("reopened"), robot.status())
+    if signed.status() == 201 {
+      expect outcome == ("[1]", "reopened")
+    } else {
+      expect conflict(signed) == "not_open" and outcome == ("[]", "outdated")
+    }
+  })
+}
+
+test "if an edit races a new safeguard, that has the new support or is outdated" {
+  with_server(() => {
+    robot = new_robot()
+    (attached, edited) = race(() => robot.attach("mains", "monitor"), () => robot.rewire())
+    expect attached.status() == 201 and edited.status() == 200
+    expect (attached.json_at("is_defeated"), robot.status()) is ("true", "open")
+      | ("false", "outdated")
+  })
+}
+
+test "if a removal races a safeguard with the same causes, that one's support is whole" {
+  with_server(() => {
+    (robot, sam) = (new_robot(), new_reviewer("sam"))
+    id = robot.attach("fet", "supply").int_at("id")
+    (attached, removed) =
+      race(() => robot.attach("fet", "monitor"), () => sam.delete("{robot.path}/safeguards/{id}"))
+    expect removed.status() == 204 and robot.support(attached.int_at("id")) == whole_monitor
+  })
+}
+
+test "a signature is refused if a support is edited while it's being saved" {
+  with_server(() => {
+    robot = new_robot()
+    ids = robot.attach_four()
+    _ = count_tries(
+      () => expect conflict(sign_naming(robot.rita, robot.path, ids)) == "not_open",
+      () => expect robot.rewire().json_at("reopened") == "[]",
+    )
+  })
+}
+
+// Postgres can't notice this overlap, so it takes check_signed_tree's lock on the support.
+test "an edit to a support reports a signature that overlaps it, even one that isn't serializable" {
+  with_server(() => {
+    robot = new_robot()
+    _ = robot.attach_four()
+    _ = count_tries(
+      () => expect robot.retitle("ram", 1).json_at("reopened") == "[1]",
+      () => {
+        with db.Pool = db.new_pool(), db.Db = test_db.of_scene() {
+          db.read_committed(tx => {
+            tx.execute(db.unchecked("insert into signature values (1, 4, now(), 'Fine')"))
+          })
+        }
+      },
+    )
+  })
+}
+
+// An analysis has room for one revision of each cause.
+test "if an edit races two safeguards, each is judged on the support that it shows" {
+  editor = each(0..3)
+  with_server(() => {
+    robot = new_robot()
+    replies = simulate(only: [], () => tasks.map_index(3, i => {
+      if i == editor { robot.rewire() } else { robot.attach("mains", "supply") }
+    }))
+
+    expect replies[editor].status() == 200
+    is_open = robot.status() == "open"
+    for reply in replies[..editor] + replies[editor + 1..] {
+      if not is_open and reply.status() == 409 {
+        expect conflict(reply) == "not_open"
+        continue
+      }
+
+      kinds = robot.column("{robot.path}/safeguards/{reply.int_at("id")}/causes", "kind")
+      expect (is_open, reply.json_at("is_defeated"), kinds[2]) is (true, "true", "any_of")
+        | (false, "false", "all_of")
+    }
   })
 }
