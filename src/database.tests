@@ -237,7 +237,10 @@ test "a stored safeguard has no support, isn't defeated, and still addresses its
     stored = admin().get("/analyses/4/safeguards")
     expect stored.json_at("items.0.is_defeated") == "false" and not stored.contains("fails_with")
     path = "/analyses/4/safeguards/{stored.int_at("items.0.id")}"
-    expect admin().get("{path}/causes").json_at("items") == "[]"
+    for list in ["causes", "second-faults"] {
+      expect admin().get("{path}/{list}").json_at("items") == "[]"
+    }
+
     expect post_signature(new_reviewer("sam"), "/analyses/4").status() == 201
   })
 }

@@ -110,6 +110,16 @@ fn partners_of(logic: Logic, first: Int, can_pair: [Bool]) -> List<Int> {
   partners
 }
 
+// Says for each position whether a fault there and one at `first` together cause the event.
+pub fn triggers_with(logic: Logic, first: Int) -> List<Bool> {
+  claim result.size == logic.causes.size
+  claim every at in 0..result.size { result[at] == occurs(logic.causes, logic.event(), first, at) }
+
+  size = logic.causes.size
+  words = List.filled_by(size.ceil_div(64), word => try_pairs(logic, first, word * 64))
+  List.filled_by(size, at => (words[at / 64] >> (at % 64)) & 1 == 1)
+}
+
 // Bit k of the result says whether `first` and `from + k` together cause the event.
 fn try_pairs(logic: Logic, first: Int, from: Size) -> u64 {
   claim every k in 0..64 { has_bit(result, k) == triggers(logic, first, from + k) }

@@ -1,5 +1,6 @@
 // Finds the faults that knock a safeguard out, by bringing about the cause that it fails with.
-import ./logic { Logic, occurs }
+import ./expansion
+import ./logic { Logic, occurs, only_faults_count }
 
 // A safeguard on `fault`, which has failed once the cause `fails_with` occurs.
 pub data Guard { fault: Text, fails_with: Text }
@@ -43,4 +44,41 @@ pub fn defeated(supports: Logic, guards: [Guard]) -> List<Bool> {
   }
 
   verdicts
+}
+
+// Returns the other basic faults that knock the safeguard out when its own fault is present too.
+// There are none if it's defeated. `support` is the tree of its `fails_with`.
+pub fn second_faults(support: Logic, guard: Guard) -> List<Text> {
+  require support.causes[support.event()].code == guard.fails_with
+  claim if knocks_out(support, guard, guard.fault) { result.size == 0 }
+  claim every other in result {
+    other != guard.fault
+      and knocks_out(support, guard, other)
+      and any cause in support.causes { cause.code == other and cause.kind == :fault }
+  }
+
+  // A safeguard that passes for sound can't be knocked out by any fault that isn't listed.
+  claim every other: Text {
+    if knocks_out(support, guard, other) and not knocks_out(support, guard, guard.fault) {
+      result.has(other)
+    }
+  } by {
+    only_faults_count(
+      support.causes,
+      support.event(),
+      position_of(support, guard.fault),
+      position_of(support, other),
+    )
+  }
+
+  var found = List<Text>()
+  fault = position_of(support, guard.fault)
+  if support.effects_of(fault)[support.event()] { return found }
+
+  knocks_it_out = expansion.triggers_with(support, fault)
+  for at, cause in support.causes {
+    if cause.kind == :fault and knocks_it_out[at] { found.push(cause.code) }
+  }
+
+  found
 }

@@ -1,4 +1,4 @@
-import ./drawings { Sketches, all_of, any_of, drawn_from, fault, minimal_cut_sets }
+import ./drawings { Sketches, all_of, any_of, drawn_from, fault, minimal_cut_sets, reached }
 import ./logic { Definition }
 
 fn together(drawn: [Definition]) -> Logic {
@@ -30,4 +30,27 @@ test "a safeguard is defeated if its fault is one of the textbook's cut sets" (s
   guards = all_guards(drawn)
   expect defeated(together(drawn.reversed()), guards)
     == guards.map(guard => minimal_cut_sets(drawn, guard.fails_with).has([guard.fault]))
+}
+
+fn second_faults_in(drawn: [Definition], guard: Guard) -> List<Text> {
+  below = reached(drawn, guard.fails_with)
+  support = logic.arrange(guard.fails_with, drawn.filter(cause => below.has(cause.code)))
+  second_faults(support else panic("it's a tree"), guard)
+}
+
+test "a second fault completes one of the textbook's cut sets" (sketches: Sketches) {
+  drawn = drawn_from(sketches)
+  for guard in all_guards(drawn) {
+    sets = minimal_cut_sets(drawn, guard.fails_with)
+    rests = sets.map(set => set.filter(code => code != guard.fault))
+    seconds = rests.filter(rest => rest.size == 1).map(rest => copy rest[0]).sorted()
+    expect second_faults_in(drawn, guard) == if sets.has([guard.fault]) { [] } else { seconds }
+  }
+}
+
+test "second faults are found on both sides of each word's edge" {
+  codes = List.filled_by(each(61, 62, 63, 64, 65, 129), at => "f{at.zero_pad(3)}")
+  drawn = codes.map(code => fault(code))
+    + [fault("own"), any_of("any", codes), all_of("top", ["any", "own"])]
+  expect second_faults_in(drawn, Guard { fault: "own", fails_with: "top" }) == codes
 }

@@ -61,6 +61,23 @@ pub proof fn order_is_ignored(causes: [Cause], at: Int, first: Int, second: Int)
   }
 }
 
+// So only a tree's own faults have to be tried.
+pub proof fn only_faults_count(causes: [Cause], at: Int, first: Int, second: Int) {
+  claim if not (0 <= second < causes.size and causes[second].kind == :fault) {
+    occurs(causes, at, first, second) == occurs(causes, at, first, first)
+  }
+
+  decreases max(at, 0)
+
+  prove every input in 0..at {
+    if not (0 <= second < causes.size and causes[second].kind == :fault) {
+      occurs(causes, input, first, second) == occurs(causes, input, first, first)
+    }
+  } by {
+    only_faults_count(causes, input, first, second)
+  }
+}
+
 pub spec fn is_as_drawn(causes: [Cause], cause: Cause, drawn: Definition) -> Bool {
   cause.code == drawn.code
     and cause.kind == drawn.kind

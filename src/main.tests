@@ -31,7 +31,7 @@ fn set_up(name: Str) -> Customer {
   )
   _ = reviewer.delete("{path}/safeguards/{safeguard(reviewer, path, power).int_at("id")}")
   id = safeguard_with(reviewer, path, power, "{name}-coil").int_at("id")
-  _ = reviewer.get("{path}/safeguards/{id}/causes")
+  for list in ["causes", "second-faults"] { _ = reviewer.get("{path}/safeguards/{id}/{list}") }
   Customer {
     people: [engineer, reviewer],
     staff: [admin()],

@@ -12,7 +12,7 @@ import ./access { Reviewer, Safeguards }
 import ./analyses
 import ./causes { Code, Revision }
 import ./knockouts { Guard }
-import ./supports
+import ./supports { SecondFault }
 import ./words { Prose }
 
 pub fn add_routes(edit router: http.Router<Text>) {
@@ -21,6 +21,7 @@ pub fn add_routes(edit router: http.Router<Text>) {
   router.change("POST /analyses/:id/safeguards/copies", copy_over)
   router.change("DELETE /analyses/:id/safeguards/:safeguard_id", remove)
   router.query("GET /analyses/:id/safeguards/:safeguard_id/causes", list_causes)
+  router.query("GET /analyses/:id/safeguards/:safeguard_id/second-faults", list_second_faults)
 }
 
 data Safeguard is Json, Row {
@@ -63,6 +64,19 @@ fn list_causes(
 ) -> Page<Revision> {
   rows = supports.causes_of(id, get(edit tx, id, safeguard_id).fails_with)
   tx.page<Revision>(rows, "code", paging.page())
+}
+
+fn list_second_faults(
+  _: SignedIn<Text>,
+  edit tx: Tx,
+  id: Int,
+  safeguard_id: Int,
+  paging: owned.Wanted<100>,
+) -> Page<SecondFault> {
+  safeguard = get(edit tx, id, safeguard_id)
+  fails_with = safeguard.fails_with else return Page { items: [], next: none }
+  rows = supports.second_faults(edit tx, id, Guard { fault: safeguard.fault, fails_with })
+  tx.page<SecondFault>(rows, "fault", paging.page())
 }
 
 data NewSafeguard is Json { fault: Code, description: Prose, fails_with: Code? = none }

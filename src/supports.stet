@@ -4,7 +4,8 @@
 // Safeguards only change while their analysis is open, and then all that it keeps is current. So
 // its supports agree on each cause's revision, and it stores each cause once, however many of its
 // safeguards have it. One safeguard's support is what its `fails_with` reaches among those.
-import sql
+import json { Json }
+import sql { Row }
 import server/db { Tx }
 import ./access { Reviewer }
 import ./causes { Cause, Reached, Revision }
@@ -39,6 +40,17 @@ pub fn causes_of(analysis_id: Int, fails_with: Text?) -> sql.Rows<Revision> {
     select kept.*
     from {reached_from(analysis_id, tops)} reached join {kept_by(analysis_id)} kept using (code)
     """
+}
+
+pub data SecondFault is Json, Row { fault: Text, title: Text }
+
+// Each safeguard could have thousands of these, so they aren't stored. They're worked out again
+// from its support.
+pub fn second_faults(edit tx: Tx, analysis_id: Int, guard: Guard) -> sql.Rows<SecondFault> {
+  support = causes_of(analysis_id, guard.fails_with)
+  drawn = tx.all<Drawn>("select code, revision, kind, inputs from {support} kept")
+  faults = knockouts.second_faults(running.logic_of(guard.fails_with, drawn), guard)
+  "select code as fault, title from {kept_by(analysis_id)} kept where code = any({faults})"
 }
 
 // Keeps the supports of safeguards that are being added to an open analysis, and says for each

@@ -46,6 +46,10 @@ fn Robot.column(self, path: Str, field: Str) -> List<Text> {
 
 fn Robot.support(self, id: Int) -> List<Text> { @column("{@path}/safeguards/{id}/causes", "code") }
 
+fn Robot.second_faults(self, id: Int) -> List<Text> {
+  @column("{@path}/safeguards/{id}/second-faults", "fault")
+}
+
 fn Robot.status(self) -> Text { @ann.get(@path).text_at("status") }
 
 // Either source alone now takes out the supply.
@@ -91,8 +95,10 @@ test "a safeguard may fail with any cause, inside or outside the tree" {
     verdicts =
       ["fet", "runaway", "ram"].map(code => robot.attach("fet", code).json_at("is_defeated"))
     expect verdicts == ["true", "true", "false"]
-    expect safeguard_ids(robot.rita, robot.path).map(id => robot.support(id))
+    ids = safeguard_ids(robot.rita, robot.path)
+    expect ids.map(id => robot.support(id))
       == [["fet"], ["clock", "fet", "mains", "runaway"], ["ram"]]
+    expect ids.map(id => robot.second_faults(id)) == [[], [], ["ram"]]
 
     // A fault that's only in a support isn't one of the analysis's.
     for refused in [safeguard(robot.rita, robot.path, "ram"), robot.attach("ram", "nothing")] {
@@ -113,6 +119,30 @@ test "removing a safeguard leaves whole the supports that shared its causes" {
     expect robot.rita.delete("{robot.path}/safeguards/{ids[1]}").status() == 204
     expect robot.support(ids[2]) == ["battery", "mains", "supply"]
     expect robot.ann.get("{robot.path}/safeguards/{ids[1]}/causes").status() == 404
+  })
+}
+
+// ## Second faults
+
+test "second faults come from the support, whatever has been edited since" {
+  is_edited = each(false, true)
+  with_server(() => {
+    robot = new_robot()
+    ids = robot.attach_four()
+    expect post_signature(robot.rita, robot.path).status() == 201
+    if is_edited {
+      expect robot.rewire().status() == 200
+      expect put_cause(robot.ann, 1, any_of("ram", ["fet"])).status() == 200
+      expect robot.retitle("clock", 1).status() == 200
+    }
+
+    expect ids.map(id => robot.second_faults(id))
+      == [[], ["clock", "ram"], ["battery", "clock", "ram"], []]
+    expect robot.bo.get("{robot.path}/safeguards/{ids[1]}/second-faults").json_at("items.0")
+      == `{"fault":"clock","title":"About clock"}`
+    for other in [analyze(robot.ann, "runaway"), "/analyses/9"] {
+      expect ids.all(id => robot.ann.get("{other}/safeguards/{id}/second-faults").status() == 404)
+    }
   })
 }
 
