@@ -26,24 +26,24 @@ pub spec fn knocks_out(support: Logic, guard: Guard, other: Text) -> Bool {
   )
 }
 
-// Says for each guard whether its own fault, alone, knocks it out. `supports` has each one's
+// Returns the guards that their own fault, alone, knocks out. `supports` has each one's
 // `fails_with`. A fault's effects are worked out once, however many guards it has.
-pub fn defeated(supports: Logic, guards: [Guard]) -> List<Bool> {
-  claim result.size == guards.size
-  claim every at in 0..guards.size {
-    result[at] == knocks_out(supports, guards[at], guards[at].fault)
+pub fn defeated(supports: Logic, guards: [Guard]) -> Set<Guard> {
+  claim every guard in guards {
+    result.has(guard) == knocks_out(supports, guard, guard.fault)
   }
 
-  var effects = Map<Int, List<Bool>>(), verdicts = List<Bool>()
+  var effects = Map<Int, List<Bool>>(), found = Set<Guard>()
   for guard in guards {
-    invariant every fault, found in effects { found == supports.effects_of(fault) }
+    invariant every fault, known in effects { known == supports.effects_of(fault) }
+    invariant every each in found { knocks_out(supports, each, each.fault) }
 
     fault = position_of(supports, guard.fault)
     if not effects.has(fault) { effects[fault] = supports.effects_of(fault) }
-    verdicts.push(effects[fault][position_of(supports, guard.fails_with)])
+    if effects[fault][position_of(supports, guard.fails_with)] { found.add(guard) }
   }
 
-  verdicts
+  found
 }
 
 // Returns the other basic faults that knock the safeguard out when its own fault is present too.

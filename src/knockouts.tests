@@ -16,8 +16,8 @@ test "a safeguard is defeated only if its own fault is enough to knock it out" {
   ])
   guards =
     ["clock", "mains", "fuse", "fet"].map(code => Guard { fault: code, fails_with: "monitor" })
-  expect defeated(supports, guards) == [true, false, false, false]
-  expect defeated(supports, [Guard { fault: "fuse", fails_with: "fuse" }]) == [true]
+  expect defeated(supports, guards) == Set.of(guards[..1])
+  expect defeated(supports, [Guard { fault: "fuse", fails_with: "fuse" }]).size == 1
 }
 
 // Each cause, as the `fails_with` of a safeguard on each fault. No drawing has f5.
@@ -29,7 +29,7 @@ test "a safeguard is defeated if its fault is one of the textbook's cut sets" (s
   drawn = drawn_from(sketches)
   guards = all_guards(drawn)
   expect defeated(together(drawn.reversed()), guards)
-    == guards.map(guard => minimal_cut_sets(drawn, guard.fails_with).has([guard.fault]))
+    == Set.of(guards.filter(guard => minimal_cut_sets(drawn, guard.fails_with).has([guard.fault])))
 }
 
 fn second_faults_in(drawn: [Definition], guard: Guard) -> List<Text> {

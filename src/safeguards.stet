@@ -18,7 +18,10 @@ import ./words { Prose }
 pub fn add_routes(edit router: http.Router<Text>) {
   router.query("GET /analyses/:id/safeguards", list_safeguards)
   router.change("POST /analyses/:id/safeguards", attach)
-  router.change("POST /analyses/:id/safeguards/copies", copy_over)
+  router.with(http.Options { cpu: 2s }, group => {
+    group.change("POST /analyses/:id/safeguards/copies", copy_over)
+  })
+
   router.change("DELETE /analyses/:id/safeguards/:safeguard_id", remove)
   router.query("GET /analyses/:id/safeguards/:safeguard_id/causes", list_causes)
   router.query("GET /analyses/:id/safeguards/:safeguard_id/second-faults", list_second_faults)
@@ -92,7 +95,8 @@ fn attach(reviewer: Reviewer, edit tx: Tx, id: Int, new: NewSafeguard) -> Create
   var is_defeated = false
   if new.fails_with is some(fails_with) {
     _ = error.check_field("fails_with", causes.find(edit tx, fails_with), "isn't a cause's code")
-    is_defeated = supports.keep(reviewer, edit tx, id, [Guard { fault, fails_with }])[0]
+    guard = Guard { fault, fails_with }
+    is_defeated = supports.keep(reviewer, edit tx, id, [guard]).has(guard)
   }
 
   Created(row.required(tx.execute_one<Safeguard>("""
@@ -114,10 +118,13 @@ fn remove(reviewer: Reviewer, edit tx: Tx, id: Int, safeguard_id: Int) {
 
 data Source is Json { from_analysis: Int }
 data Copied is Json { copied: Int }
+data Original is Row { id: Int, fault: Text, fails_with: Text? }
+
+fn Original.guard(self) -> Guard? { Guard { fault: @fault, fails_with: try @fails_with } }
 
 // After an edit, most of a tree's safeguards still apply, and a reviewer may adopt them. One is
 // left behind if its fault has been edited, or has become sufficient alone, since it was written
-// for something else.
+// for something else. A copy takes its support as it is now, and is judged afresh.
 fn copy_over(reviewer: Reviewer, edit tx: Tx, id: Int, source: Source) -> Copied {
   event = analyses.get_open(edit tx, id).event
   found = tx.one<Int>("""
@@ -126,10 +133,9 @@ fn copy_over(reviewer: Reviewer, edit tx: Tx, id: Int, source: Source) -> Copied
     """)
   from = error.check_field("from_analysis", found, "isn't another analysis of this tree")
 
-  copied = tx.execute_and_count("""
-    insert into {access.safeguards_for_reviewer(reviewer)}
-      (analysis_id, fault, description, reviewer_id, copied_from)
-    select {id}, earlier.fault, earlier.description, {reviewer.id}, {from}
+  // No code is empty. Postgres could hash neither `is not distinct from` nor an `or`.
+  originals = tx.all<Original>("""
+    select earlier.id, earlier.fault, earlier.fails_with
     from {access.safeguards()} earlier
       join {access.findings()} before
         on before.analysis_id = earlier.analysis_id and before.code = earlier.fault
@@ -139,7 +145,19 @@ fn copy_over(reviewer: Reviewer, edit tx: Tx, id: Int, source: Source) -> Copied
       and not exists (
         select 1 from {access.safeguards()} present
         where present.analysis_id = {id} and present.fault = earlier.fault
-          and present.description = earlier.description)
+          and present.description = earlier.description
+          and coalesce(present.fails_with, '') = coalesce(earlier.fails_with, ''))
+    """)
+  defeated = supports.keep(reviewer, edit tx, id, originals.filter_map(each => each.guard()))
+  ids = originals.map(each => each.id)
+  verdicts = originals.map(each => each.guard() is some(guard) and defeated.has(guard))
+  copied = tx.execute_and_count("""
+    insert into {access.safeguards_for_reviewer(reviewer)}
+      (analysis_id, fault, description, fails_with, is_defeated, reviewer_id, copied_from)
+    select {id}, earlier.fault, earlier.description, earlier.fails_with, judged.is_defeated,
+      {reviewer.id}, {from}
+    from unnest({ids}::bigint[], {verdicts}::boolean[]) as judged (id, is_defeated)
+      join {access.safeguards()} earlier on earlier.id = judged.id
     order by earlier.id
     """)
   Copied { copied }

@@ -53,10 +53,10 @@ pub fn second_faults(edit tx: Tx, analysis_id: Int, guard: Guard) -> sql.Rows<Se
   "select code as fault, title from {kept_by(analysis_id)} kept where code = any({faults})"
 }
 
-// Keeps the supports of safeguards that are being added to an open analysis, and says for each
-// whether it's defeated. Fails with 422 if the analysis's supports would then be too large.
-pub fn keep(reviewer: Reviewer, edit tx: Tx, analysis_id: Int, guards: [Guard]) -> List<Bool> {
-  if guards.is_empty() { return [] }
+// Keeps the supports of safeguards that are being added to an open analysis, and returns those that
+// are defeated. Fails with 422 if the analysis's supports would then be too large.
+pub fn keep(reviewer: Reviewer, edit tx: Tx, analysis_id: Int, guards: [Guard]) -> Set<Guard> {
+  if guards.is_empty() { return Set() }
   reached = causes.reached_from(guards.map(guard => copy guard.fails_with))
   together: sql.Rows<Cause> = """
     select cause.* from (

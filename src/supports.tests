@@ -225,6 +225,63 @@ test "an edit counts only if it comes while the safeguard is attached" {
   })
 }
 
+// ## Copies
+
+// The same people, at a new analysis of the tree.
+fn Robot.rerun(self) -> Robot { Robot { ..self, path: analyze(@rita, "runaway") } }
+
+fn Robot.copy_first(self) -> Reply {
+  @rita.post("{@path}/safeguards/copies", `{"from_analysis":1}`)
+}
+
+test "a copy takes its support as it is now, and is judged afresh" {
+  with_server(() => {
+    first = new_robot()
+    _ = first.attach_four()
+    expect post_signature(first.rita, first.path).status() == 201
+    expect first.rewire().status() == 200
+
+    second = first.rerun()
+    expect second.copy_first().int_at("copied") == 4
+    expect second.column("{second.path}/safeguards", "is_defeated")
+      == ["true", "false", "true", "false"]
+    expect second.second_faults(safeguard_ids(second.rita, second.path)[1])
+      == ["battery", "clock", "mains", "ram"]
+    expect conflict(post_signature(second.rita, second.path)) == "unaddressed_faults"
+    expect second.copy_first().int_at("copied") == 0
+
+    // The monitor gets a clock of its own.
+    expect put_cause(first.bo, 1, any_of("monitor", ["ram"])).status() == 200
+    third = first.rerun()
+    expect third.copy_first().int_at("copied") == 4
+    expect third.column("{third.path}/safeguards", "is_defeated").all(each => each == "false")
+    expect third.support(safeguard_ids(third.rita, third.path)[0]) == ["monitor", "ram"]
+  })
+}
+
+test "a safeguard is only there already if it fails with the same cause" {
+  with_server(() => {
+    first = new_robot()
+    for code in ["fet", "runaway", "ram"] { expect first.attach("fet", code).status() == 201 }
+    second = first.rerun()
+    expect safeguard(second.rita, second.path, "fet").status() == 201
+    expect second.copy_first().int_at("copied") == 3
+
+    expect safeguard(first.rita, first.path, "fet").status() == 201
+    expect second.copy_first().int_at("copied") == 0
+  })
+}
+
+test "a safeguard that isn't copied brings no support" {
+  with_server(() => {
+    first = new_robot()
+    expect first.attach("fet", "ram").status() == 201
+    expect first.retitle("fet", 1).status() == 200
+    expect first.rerun().copy_first().int_at("copied") == 0
+    expect first.column("/analyses?cause=ram", "id") == ["1"]
+  })
+}
+
 // ## Races
 
 // Runs both at the same moment, in either order.
@@ -257,6 +314,18 @@ test "if an edit races a new safeguard, that has the new support or is outdated"
     expect attached.status() == 201 and edited.status() == 200
     expect (attached.json_at("is_defeated"), robot.status()) is ("true", "open")
       | ("false", "outdated")
+  })
+}
+
+test "if an edit races a copy, that has the new support or is outdated" {
+  with_server(() => {
+    first = new_robot()
+    expect first.attach("mains", "monitor").status() == 201
+    second = first.rerun()
+    (copied, edited) = race(() => second.copy_first(), () => first.rewire())
+    expect copied.int_at("copied") == 1 and edited.status() == 200
+    verdict = second.column("{second.path}/safeguards", "is_defeated")[0]
+    expect (verdict, second.status()) is ("true", "open") | ("false", "outdated")
   })
 }
 
