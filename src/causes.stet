@@ -58,11 +58,12 @@ pub fn find(edit tx: Tx, code: Str) -> Cause? {
 
 pub data Reached is Row { code: Text }
 
-// The causes in `tops`, and all that are below them. Each appears once.
+// The causes in `tops`, and all that are below them. Each appears once. The inner `select`
+// hides how many tops there are, since for thousands Postgres would spend 0.2 s compiling this.
 pub fn reached_from(tops: [Text]) -> sql.Rows<Reached> {
   """
     with recursive reached (code) as (
-      select unnest({tops}::text[]) collate "C"
+      select unnest((select {tops}::text[])) collate "C"
       union
       select unnest((select inputs from {current()} cause where cause.code = reached.code))
       from reached)

@@ -118,9 +118,17 @@ fn remove(reviewer: Reviewer, edit tx: Tx, id: Int, safeguard_id: Int) {
 
 data Source is Json { from_analysis: Int }
 data Copied is Json { copied: Int }
-data Original is Row { id: Int, fault: Text, fails_with: Text? }
 
-fn Original.guard(self) -> Guard? { Guard { fault: @fault, fails_with: try @fails_with } }
+// A safeguard is there already if one has the same content. That's looked up here, since Postgres
+// would compare each of a fault's descriptions with all of the others.
+data Content is Row { fault: Text, digest: Text, fails_with: Text? }
+const digest: Sql = "encode(sha256(convert_to(description, 'UTF8')), 'hex') as digest"
+
+data Original is Row { id: Int, content: Content }
+
+fn Original.guard(self) -> Guard? {
+  Guard { fault: @content.fault, fails_with: try @content.fails_with }
+}
 
 // After an edit, most of a tree's safeguards still apply, and a reviewer may adopt them. One is
 // left behind if its fault has been edited, or has become sufficient alone, since it was written
@@ -133,21 +141,22 @@ fn copy_over(reviewer: Reviewer, edit tx: Tx, id: Int, source: Source) -> Copied
     """)
   from = error.check_field("from_analysis", found, "isn't another analysis of this tree")
 
-  // No code is empty. Postgres could hash neither `is not distinct from` nor an `or`.
+  present = Set.of(
+    tx.all<Content>(
+      "select fault, {digest}, fails_with from {access.safeguards()} where analysis_id = {id}"
+    )
+  )
   originals = tx.all<Original>("""
-    select earlier.id, earlier.fault, earlier.fails_with
+    select earlier.id, fault, {digest}, fails_with
     from {access.safeguards()} earlier
       join {access.findings()} before
         on before.analysis_id = earlier.analysis_id and before.code = earlier.fault
       join {access.findings()} after on after.analysis_id = {id} and after.code = earlier.fault
     where earlier.analysis_id = {from} and after.revision = before.revision
       and (before.is_single or not after.is_single)
-      and not exists (
-        select 1 from {access.safeguards()} present
-        where present.analysis_id = {id} and present.fault = earlier.fault
-          and present.description = earlier.description
-          and coalesce(present.fails_with, '') = coalesce(earlier.fails_with, ''))
     """)
+    .filter(each => not present.has(each.content))
+
   defeated = supports.keep(reviewer, edit tx, id, originals.filter_map(each => each.guard()))
   ids = originals.map(each => each.id)
   verdicts = originals.map(each => each.guard() is some(guard) and defeated.has(guard))

@@ -21,11 +21,11 @@ fn kept_by(analysis_id: Int) -> sql.Rows<Revision> {
     """
 }
 
-// The causes in `tops` and all that are below them, going by the revisions that were kept.
+// Like `causes.reached_from`, but it goes by the revisions that were kept.
 fn reached_from(analysis_id: Int, tops: [Text]) -> sql.Rows<Reached> {
   """
     with recursive reached (code) as (
-      select unnest({tops}::text[]) collate "C"
+      select unnest((select {tops}::text[])) collate "C"
       union
       select unnest((select inputs from {kept_by(analysis_id)} kept where kept.code = reached.code))
       from reached)
@@ -33,12 +33,14 @@ fn reached_from(analysis_id: Int, tops: [Text]) -> sql.Rows<Reached> {
     """
 }
 
-// The support of one of the analysis's safeguards.
+// The support of one of the analysis's safeguards. Postgres takes a new analysis to have one row,
+// so without the limit it would compare each kept cause with each that's reached.
 pub fn causes_of(analysis_id: Int, fails_with: Text?) -> sql.Rows<Revision> {
   tops: List<Text> = if fails_with is some(code) { [code] } else { [] }
   """
-    select kept.*
-    from {reached_from(analysis_id, tops)} reached join {kept_by(analysis_id)} kept using (code)
+    select kept.* from {reached_from(analysis_id, tops)} reached
+      cross join lateral (
+        select * from {kept_by(analysis_id)} kept where kept.code = reached.code limit 1) kept
     """
 }
 

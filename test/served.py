@@ -20,7 +20,7 @@ class Client:
         reply = self.connection.getresponse()
         text = reply.read()
         assert reply.status == status, (method, path, reply.status, text[:300])
-        return json.loads(text)
+        return json.loads(text) if text else None
 
     def add(self, path, **body):
         return self.call("POST", path, body or None, 201)
@@ -42,6 +42,12 @@ def draw(name, kind="fault", inputs=()):
     return engineer.add("/causes", code=code(name), title="t" * 500, kind=kind, inputs=list(inputs))["code"]
 
 
+def redraw(cause, kind, inputs):
+    revision = engineer.call("GET", f"/causes/{cause}")["revision"]
+    edit = {"revision": revision, "title": "t" * 500, "kind": kind, "inputs": list(inputs)}
+    return engineer.call("PUT", f"/causes/{cause}", edit)["reopened"]
+
+
 def timed(label, work):
     start = time.monotonic()
     result = work()
@@ -51,6 +57,10 @@ def timed(label, work):
 
 def analyze(event):
     engineer.add("/trees", event=event)
+    return analyze_again(event)
+
+
+def analyze_again(event):
     analysis = timed(f"analyzing {event.rstrip('-')}", lambda: reviewer.add(f"/trees/{event}/analyses"))
     return analysis, f"/analyses/{analysis['id']}"
 
