@@ -17,8 +17,8 @@ with Keys, keys.KeyChecks = test_keys()
 
 type Event = left | right
 type Fault = a | b | c
-type Branch = left | right | shared
-type Code = a | b | c | left | right | shared
+type Branch = left | right | shared | monitor
+type Code = a | b | c | d | left | right | shared | monitor
 type Wording = usual | other
 type Back = Int where 0 <= it <= 2  // counts back from the newest analysis
 
@@ -33,6 +33,7 @@ type Editor = owner | other_team | out_of_date
 type Action =
   | run(Event)
   | attach(Back, Fault, Wording)
+  | attach_with(Back, Fault, Code)  // which it fails with
   | remove(Back, u8)
   | copy_over(Back, Back)  // into the first, from the second
   | rerun_and_copy(Back)
@@ -66,7 +67,14 @@ data Safeguard is Json {
   description: Text,
   reviewer_id: Int,
   copied_from: Int? = none,
+  fails_with: Text? = none,
+  is_defeated: Bool = false,
 }
+
+data SecondFault is Json { fault: Text, title: Text }
+
+// Each safeguard has its own, where the server shares them.
+data Support { causes: List<Version> = [], second_faults: List<SecondFault> = [] }
 
 data Remembered {
   event: Text,
@@ -87,6 +95,7 @@ data World {
   team_of: Map<Text, Int> = Map(),
   are_swapped: Bool = false,
   analyses: List<Remembered> = [],
+  supports: Map<Int, Support> = Map(),  // by the safeguard's id
   next_safeguard_id: Int = 1,
 }
 
@@ -111,7 +120,36 @@ fn World.status(self, at: Int) -> Text {
 
 fn Remembered.find(self, code: Str) -> Version? { @causes.first_where(each => each.code == code) }
 
-fn Remembered.guards(self, code: Str) -> Bool { @safeguards.any(each => each.fault == code) }
+fn Remembered.guards(self, code: Str) -> Bool {
+  @safeguards.any(each => each.fault == code and not each.is_defeated)
+}
+
+// Whether the cause is in the analysis's tree, or in the support of a safeguard that it still has.
+fn World.rests_on(self, at: Int, code: Str) -> Bool {
+  one = @analyses[at]
+  one.find(code) is not none
+    or one.safeguards.any(each => @supports[each.id].causes.any(cause => cause.code == code))
+}
+
+// Gives the safeguard its support as the catalog has it now, and judges it.
+fn World.add(edit self, at: Int, new: Safeguard) {
+  var support = Support {}, is_defeated = false
+  if new.fails_with is some(top) {
+    sets = minimal_cut_sets(@drawn(), top)
+    is_defeated = sets.has([new.fault])
+    support.causes = reached(@drawn(), top).map(code => copy @catalog[code])
+    for other in support.causes {
+      is_enough = sets.any(set => set.all(code => code == new.fault or code == other.code))
+      if not is_defeated and is_enough {
+        support.second_faults.push(SecondFault { fault: other.code, title: other.title })
+      }
+    }
+  }
+
+  @supports[@next_safeguard_id] = support
+  @analyses[at].safeguards.push(Safeguard { ..new, id: @next_safeguard_id, is_defeated })
+  @next_safeguard_id += 1
+}
 
 fn Remembered.bare_singles(self) -> List<Text> { @singles.filter(code => not @guards(code)) }
 
@@ -120,14 +158,19 @@ fn still_applies(safeguard: Safeguard, source: Remembered, target: Remembered) -
   has_left = target.find(code) is none
   was_edited = source.edits.any(each => each.code == code)
   has_become_single = target.singles.has(code) and not source.singles.has(code)
-  is_there =
-    target.safeguards.any(each => each.fault == code and each.description == safeguard.description)
+  is_there = target.safeguards.any(each => {
+    each.fault == code
+      and each.description == safeguard.description
+      and each.fails_with == safeguard.fails_with
+  })
+
   not (has_left or was_edited or has_become_single or is_there)
 }
 
 // ## Steps, each taken on both the server and the model
 
-// Two trees share the branch "shared", and each has causes of both teams.
+// Two trees share the branch "shared", and each has causes of both teams. At first, neither has d
+// or the monitor.
 fn new_world() -> World {
   var world = World {
     engineers: [new_engineer("ann"), new_engineer("bo")],
@@ -140,6 +183,8 @@ fn new_world() -> World {
     (0, fault("b")),
     (1, fault("c")),
     (1, all_of("shared", ["a", "b"])),
+    (0, fault("d")),
+    (1, any_of("monitor", ["d", "shared"])),
     (0, any_of("left", ["c", "shared"])),
     (1, all_of("right", ["a", "shared"])),
   ] {
@@ -171,10 +216,21 @@ fn World.run(edit self, event: Str) {
   @analyses.push(Remembered { event, causes, singles })
 }
 
-fn World.attach(edit self, at: Int, code: Str, wording: Wording) {
+fn World.attach(edit self, at: Int, code: Str, wording: Wording, fails_with: Code? = none) {
   description = "The {wording} safeguard"
-  new = Safeguard { id: @next_safeguard_id, fault: code, description, reviewer_id: 4 }
-  body = json.object().put("fault", new.fault).put("description", new.description).finish()
+  new = Safeguard {
+    id: @next_safeguard_id,
+    fault: code,
+    description,
+    reviewer_id: 4,
+    fails_with: fails_with?.name,
+  }
+
+  body = json.object()
+    .put("fault", new.fault)
+    .put("description", new.description)
+    .put("fails_with", new.fails_with)
+    .finish()
   status = @rita.post("{path_of(at)}/safeguards", body).status()
   if @status(at) != "open" {
     expect status == 409
@@ -182,8 +238,7 @@ fn World.attach(edit self, at: Int, code: Str, wording: Wording) {
     expect status == 400
   } else {
     expect status == 201
-    @analyses[at].safeguards.push(new)
-    @next_safeguard_id += 1
+    @add(at, new)
   }
 }
 
@@ -208,9 +263,7 @@ fn World.copy_over(edit self, at: Int, from: Int) {
     copies = source.safeguards.filter(each => still_applies(each, source, target))
     expect reply.int_at("copied") == copies.size
     for each in copies {
-      new = Safeguard { ..each, id: @next_safeguard_id, reviewer_id: 5, copied_from: from + 1 }
-      @analyses[at].safeguards.push(new)
-      @next_safeguard_id += 1
+      @add(at, Safeguard { ..each, reviewer_id: 5, copied_from: from + 1 })
     }
   }
 }
@@ -294,7 +347,7 @@ fn World.record(edit self, saved: Version) -> List<Int> {
   var reopened = List<Int>()
   for at in 0..@analyses.size {
     before = @status(at)
-    if @analyses[at].find(saved.code) is not none { @analyses[at].edits.push(saved) }
+    if @rests_on(at, saved.code) { @analyses[at].edits.push(saved) }
     if before == "signed" and @status(at) == "reopened" { reopened.push(at + 1) }
   }
 
@@ -305,6 +358,7 @@ fn World.act(edit self, action: Action) {
   match action {
     :run(event) => @run(event.name)
     :attach(back, target, wording) => @attach(@at(back), target.name, wording)
+    :attach_with(back, target, code) => @attach(@at(back), target.name, :usual, code)
     :remove(back, pick) => @remove(@at(back), pick)
     :copy_over(into, from) => @copy_over(@at(into), @at(from))
     :rerun_and_copy(back) => {
@@ -367,6 +421,11 @@ fn World.expect_records(self) {
     expect @items<Safeguard>("{path}/safeguards") == one.safeguards
     expect @items<Single>("{path}/singles")
       == one.singles.map(code => Single { fault: code, is_addressed: one.guards(code) })
+    for each in one.safeguards {
+      (list, support) = ("{path}/safeguards/{each.id}", @supports[each.id])
+      expect @items<Version>("{list}/causes") == support.causes
+      expect @items<SecondFault>("{list}/second-faults") == support.second_faults
+    }
   }
 
   for status in ["open", "outdated", "signed", "reopened", "superseded"] {
@@ -374,13 +433,17 @@ fn World.expect_records(self) {
   }
 
   @expect_listed("event=left", at => @analyses[at].event == "left")
-  @expect_listed("cause=c", at => @analyses[at].find("c") is not none)
+  for code in ["c", "d"] { @expect_listed("cause={code}", at => @rests_on(at, code)) }
 }
 
 // Few random reviews get as far as a safeguard or a signature, so some begin there.
 type Beginning = bare | safeguarded | signed
 
-test "the server agrees with a plain model of a review" (beginning: Beginning, actions: Actions) {
+test "the server agrees with a plain model of a review" (
+  beginning: Beginning,
+  fails_with: Code?,
+  actions: Actions,
+) {
   set_time_limit(120s)
   with_server(() => {
     var world = new_world()
@@ -388,6 +451,10 @@ test "the server agrees with a plain model of a review" (beginning: Beginning, a
       world.act(:run(event))
       if beginning != :bare {
         for target in Fault.all { world.act(:attach(0, target, :usual)) }
+        if fails_with is some(code) {
+          for target in Fault.all { world.act(:attach_with(0, target, code)) }
+        }
+
         world.act(:read(0))
       }
 
@@ -425,6 +492,35 @@ test "each kind of edit leaves the right safeguards to copy" {
     world.act(:run(:left))
     world.act(:attach(0, :b, present))
     for action in [Action.copy_over(0, 1), :copy_over(0, 1), :sign(0)] { world.act(action) }
+    world.expect_records()
+  })
+}
+
+// What can happen to the monitor. At first d knocks it out, and so does a with b.
+const rewirings: List<List<Change>> = [
+  [],
+  [:retitle(:d)],
+  [:redraw(:monitor, false, :c)],  // c alone knocks it out, and d leaves.
+  [:redraw(:shared, false, :a)],   // The tree has this branch too.
+  [:make_branch(:b, :d)],          // d enters the tree.
+  [:make_fault(:monitor)],
+  [:redraw(:monitor, true, :c), :retitle(:d)],  // d has left, but the support still has it.
+  [:redraw(:monitor, false, :c), :redraw(:monitor, true, :a)],
+]
+
+test "each kind of edit to a support reopens its analysis, and shows in a copy" {
+  set_time_limit(120s)
+  (history, removed) = (rewirings[each(0..rewirings.size)], u8(each(0..4)))
+  with_server(() => {
+    var world = new_world()
+    world.act(:run(:left))
+    for (target, code) in [(Fault.a, Code.monitor), (:c, :monitor), (:c, :d), (:b, :left)] {
+      world.act(:attach_with(0, target, code))
+    }
+
+    for action in [Action.remove(0, removed), :sign(0)] { world.act(action) }
+    for change in history { world.act(:revise(change)) }
+    for action in [Action.rerun_and_copy(0), :copy_over(0, 1), :sign(0)] { world.act(action) }
     world.expect_records()
   })
 }
