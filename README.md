@@ -4,6 +4,8 @@ An HTTP service that expands fault trees into every single fault and pair of fau
 
 **Two codes are two causes.** One part that's entered under two codes can pass for two independent faults. It's then reported as a pair, and the analysis can be signed with no safeguard for it. The service can't tell, so reviewers have to spot it.
 
+**A safeguard without `fails_with` isn't checked.** It's only words, so it addresses its fault even if that fault would knock it out, and no edit to what it depends on reopens anything.
+
 ## Running it
 It needs Postgres 14 or later, and creates its own tables. Any number of copies can share the database.
 
@@ -14,6 +16,8 @@ It needs Postgres 14 or later, and creates its own tables. Any number of copies 
 It listens on 127.0.0.1:8080, unless you set HOST or PORT. Set HOSTS to the names that it answers to. To try it with no database of your own, make the last line `kit/bin/with-database tmp/main`.
 
 Only ADMIN_TOKEN signs in as account 1, the first admin. To revoke it, change the setting and restart every copy.
+
+To upgrade from a build that has no `fails_with`, stop all of its copies first, since they'd copy a defeated safeguard as a sound one. Such a build won't start on the database afterwards.
 
 ## An example
 Two brakes hold an arm, and both take their power from one supply. Run this on an empty database, in a shell that has the same ADMIN_TOKEN.
@@ -41,13 +45,24 @@ get $RITA /analyses/1/singles            # power
 get $RITA /analyses/1/pairs              # coil with pad
 get $RITA /analyses/1/weak-points/power  # it takes out both main and spare
 send $RITA POST /analyses/1/signature '{"statement":"Reviewed"}'  # 409, since power has no safeguard
-send $RITA POST /analyses/1/safeguards '{"fault":"power","description":"A crowbar circuit cuts the supply"}'
-get $RITA /analyses/1/safeguards         # the crowbar, whose id is 1
-send $RITA POST /analyses/1/signature '{"statement":"Reviewed","safeguard_ids":[1]}'
 
+send $ANN POST /causes '{"code":"ram","title":"Memory is corrupted","kind":"fault"}'
+send $ANN POST /causes '{"code":"monitor","title":"Safety monitor fails","kind":"any_of","inputs":["power","ram"]}'
+send $ANN POST /causes '{"code":"thyristor","title":"Thyristor is open","kind":"fault"}'
+send $ANN POST /causes '{"code":"crowbar","title":"Crowbar fails","kind":"any_of","inputs":["thyristor"]}'
+
+send $RITA POST /analyses/1/safeguards '{"fault":"power","description":"The safety monitor catches it","fails_with":"monitor"}'
+send $RITA POST /analyses/1/signature '{"statement":"Reviewed","safeguard_ids":[1]}'  # 409, since power defeats the monitor
+send $RITA POST /analyses/1/safeguards '{"fault":"power","description":"A crowbar circuit cuts the supply","fails_with":"crowbar"}'
+get $RITA /analyses/1/safeguards                  # 1 is defeated, and 2 isn't
+get $RITA /analyses/1/safeguards/2/causes         # crowbar and thyristor
+get $RITA /analyses/1/safeguards/2/second-faults  # thyristor
+send $RITA POST /analyses/1/signature '{"statement":"Reviewed","safeguard_ids":[1,2]}'
+
+send $ANN PUT /causes/crowbar '{"revision":1,"title":"Crowbar fails","kind":"any_of","inputs":["ram","thyristor"]}'
+get $RITA '/analyses?status=reopened'    # analysis 1, though the crowbar isn't in its tree
 send $ANN PUT /causes/spare '{"revision":1,"title":"Spare brake fails","kind":"any_of","inputs":["coil"]}'
-get $RITA '/analyses?status=reopened'    # analysis 1
-get $RITA /analyses/1/edits              # Ann's edit to spare
+get $RITA /analyses/1/edits              # Ann's edits to crowbar and spare
 ```
 
 ## Routes
@@ -64,20 +79,24 @@ Each takes a bearer token, apart from `GET /healthz`. A list returns up to 100 `
 | Anyone | `GET /teams`, `/accounts`, `/trees`, `/trees/:event/causes` | Lists them |
 | Anyone | `GET /causes`, `/causes/:code`, `/causes/:code/revisions` | Shows the catalog, which can be filtered by `team_id` and `kind` |
 | Anyone | `POST /trees/:event/analyses` | Expands the tree as it is now |
-| Anyone | `GET /analyses`, `/analyses/:id` | Shows analyses, which can be filtered by `event`, `cause` and `status` |
+| Anyone | `GET /analyses`, `/analyses/:id` | Shows analyses, which can be filtered by `event`, `status`, and a `cause` in the tree or a support |
 | Anyone | `GET /analyses/:id/singles` | The faults that are sufficient alone, and whether each is addressed |
 | Anyone | `GET /analyses/:id/pairs` | Faults with their `partners`. Each pair is listed once, under the code that sorts first |
 | Anyone | `GET /analyses/:id/weak-points`, `…/weak-points/:fault` | The faults that alone bring about two or more inputs of an all-of branch, and which inputs those are |
-| Anyone | `GET /analyses/:id/causes`, `…/edits`, `…/safeguards` | The logic that was analyzed, the edits to it since, and its safeguards |
-| Reviewer | `POST /analyses/:id/safeguards`, `DELETE …/safeguards/:safeguard_id` | Attaches or removes a safeguard |
+| Anyone | `GET /analyses/:id/causes`, `…/edits`, `…/safeguards` | The logic that was analyzed, the edits since to that or to a support, and its safeguards |
+| Anyone | `GET /analyses/:id/safeguards/:safeguard_id/causes` | The safeguard's support |
+| Anyone | `GET /analyses/:id/safeguards/:safeguard_id/second-faults` | Each other basic `fault` that brings about `fails_with` when the guarded fault is present too. A defeated safeguard has none |
+| Reviewer | `POST /analyses/:id/safeguards`, `DELETE …/safeguards/:safeguard_id` | Attaches a safeguard to a `fault`, with a `description` and perhaps a `fails_with`, or removes one |
 | Reviewer | `POST /analyses/:id/safeguards/copies` | Copies those that still apply `from_analysis`, another of the same tree |
 | Reviewer | `POST /analyses/:id/signature` | Signs it, with a `statement` and the `safeguard_ids` that the signer read |
 
-`safeguard_ids` has to name exactly the analysis's safeguards, including those on faults that aren't sufficient alone. Order and repeats don't matter, and leaving it out names none. A signature gets 409 `not_open` if the analysis isn't open, or else `unaddressed_faults` if a single fault has no safeguard, or else `safeguards_differ` if the ids aren't those that are there when it's saved.
+`fails_with` is the code of a cause that means "this safeguard has failed". The safeguard keeps that cause and all that's beneath it, as they are when it's attached or copied. That's its *support*, which never changes. If its own fault, alone, brings about `fails_with`, it has `is_defeated: true`, and doesn't address that fault.
 
-An analysis is `open` until it's `signed`. An edit to any cause in it makes an open one `outdated`, and a signed one `reopened`. Either way, run a new analysis and sign that. Once an analysis is signed, the earlier ones of its tree, which are those with lower ids, are `superseded` if they were signed, and `outdated` if they weren't. Only an open analysis can be signed or have its safeguards changed, but any can be copied from.
+`safeguard_ids` has to name exactly the analysis's safeguards, including defeated ones and those on faults that aren't sufficient alone. Order and repeats don't matter, and leaving it out names none. A signature gets 409 `not_open` if the analysis isn't open, or else `unaddressed_faults` if a single fault has no safeguard or only defeated ones, or else `safeguards_differ` if the ids aren't those that are there when it's saved.
 
-A tree can be analyzed if it has at most 3,000 causes and 20,000 links. The largest, with over four million pairs, takes about 5 seconds and 120 MB.
+An analysis is `open` until it's `signed`. An edit to any cause in its tree, or in the support of one of its safeguards, makes an open one `outdated`, and a signed one `reopened`. Either way, run a new analysis and sign that. Once an analysis is signed, the earlier ones of its tree, which are those with lower ids, are `superseded` if they were signed, and `outdated` if they weren't. Only an open analysis can be signed or have its safeguards changed, but any can be copied from.
+
+A tree can be analyzed if it has at most 3,000 causes and 20,000 links. The largest, with over four million pairs, takes about 5 seconds and 120 MB. The supports of one analysis may together have as many again, and attaching or copying beyond that gets 422 `tree_too_large`. At both limits, copying 3,000 safeguards takes about a second.
 
 ## What's proved, and what isn't
 **Proved,** for every tree that is given to the expansion (src/ordering.stet, src/logic.stet, src/expansion.stet and src/weak_points.stet):
@@ -86,27 +105,34 @@ A tree can be analyzed if it has at most 3,000 causes and 20,000 links. The larg
 - Every single fault and pair that it finds triggers the event, none is missed, and no pair contains a fault that is sufficient alone. Each pair is found once, under the code that sorts first.
 - For each fault, it finds exactly the all-of branches in which that fault alone brings about two or more inputs, each branch once, and those inputs.
 
+**Proved,** for every support that is given to src/knockouts.stet:
+- Supports that are whole and have no cycle are joined into one logic, with no cause lost, made up or changed (src/logic.stet).
+- A safeguard is found to be defeated exactly when its own fault, alone, brings about its `fails_with`.
+- Every second fault that it finds is another basic fault, and knocks the safeguard out when the guarded fault is present too. None is missed, unless the safeguard is defeated, and then none is listed.
+
 **Proved,** between the database's statements:
 - An analysis has exactly one finding for each cause that was read, with the revision that was read and that cause's own results. Saving it sends all of those findings, unchanged, under the new analysis's id (src/running.stet).
 - The inputs that are accepted for a branch are exactly those that were given, with none twice, so one input can't pass for two backups (src/causes.stet).
-- Signing is cleared exactly when the analysis is open, each of its single faults has a safeguard, and the signer named all of its safeguards and no others (src/clearance.stet). That says nothing of what a safeguard's words are.
+- Signing is cleared exactly when the analysis is open, each of its single faults has a safeguard that isn't marked as defeated, and the signer named all of its safeguards and no others (src/clearance.stet). That says nothing of what a safeguard's words are.
 
 The proofs stop at SQL. They don't say which rows a statement reads or writes, that a stored tree is whole and has no cycle, or what a route replies.
 
 **Checked by the database at each commit** (src/database.stet), with a test that tries to break each rule:
-- A signed analysis has a safeguard for every single fault, and its logic was current when it was signed.
+- A signed analysis has a safeguard that isn't marked as defeated for every single fault, and its tree and supports were current when it was signed. The database doesn't check that the mark is right.
+- An analysis can only be signed if it has kept each safeguard's `fails_with` and all the causes beneath them, and no others.
 - An analysis can't be signed once a later one of its tree has been. Signatures from before this rule stay as they are.
 - An analysis can only be signed if it has a finding for its event and for each input in its tree, has none for a cause that's neither, and has counts that match its findings. The database doesn't check that the findings are right, or go back over analyses that were signed before it had this rule.
-- Revisions, results and signatures can't be changed or deleted, and a signed analysis can't gain a finding, or gain, lose or change a safeguard.
+- Revisions, results and signatures can't be changed or deleted, and a signed analysis can't gain a finding, or gain, lose or change a safeguard or a cause of a support.
 - Account 1 has no stored token.
 
 **Only tested:**
 - Reading a tree from the database, storing the findings, and showing them. Generated trees are compared with a textbook model, both in memory and through the API, down to the counts and each weak point's backups.
+- Reading and keeping a support, storing each safeguard's verdict, and showing those and its second faults. The generated reviews below compare them with the textbook model.
 - Reading the facts that a signature is cleared on, and that the safeguards are still those when it's saved. Attaching, removing and copying are tried two at a time between a reading and a signature.
-- An analysis's status, an edit's `reopened` list, an analysis's `/edits`, and which safeguards are copied. Generated reviews are compared with a plain model. They have two teams, edits to faults and branches, handovers, safeguards that are attached, removed and copied, and restarts. A copy is also tried after each kind of edit.
+- An analysis's status, an edit's `reopened` list, an analysis's `/edits`, and which safeguards are copied. Generated reviews are compared with a plain model. They have two teams, edits to faults and branches, handovers, safeguards with and without supports that are attached, removed and copied, and restarts. A copy is also tried after each kind of edit to a tree or a support.
 - That a token stops working once it's revoked or replaced, over generated histories of both, with repeated idempotency keys.
-- Opening a database from before the rules on later signatures and on account 1's token.
+- Opening a database from before supports, and before the rules on later signatures and on account 1's token.
 - Roles, teams, and refusing cycles, stale edits and blank text.
-- Races: of an edit with another edit, a handover, an analysis or a signature, of a signature with a new safeguard, a removal or a copy, of two signatures of one tree, and of copies with each other.
+- Races: of an edit with another edit, a handover, an analysis or a signature, of a signature with a new safeguard, a removal or a copy, of two signatures of one tree, and of copies with each other. An edit to a support also races a signature, new safeguards and a copy, and a removal races a safeguard with the same causes.
 - That saving an analysis conflicts with no other write.
-- The largest and the deepest trees, and a signature over 3,000 safeguards, which the scripts in test/ run through the built program. The largest tree is also analyzed while causes are being added.
+- The largest and the deepest trees, the limits on supports, and copying and signing 3,000 safeguards, which the scripts in test/ run through the built program. The largest tree is also analyzed while causes are being added. slow/most_supports.py, which the gate doesn't run, copies and signs 3,000 safeguards whose supports all differ and are together at both limits.
