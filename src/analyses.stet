@@ -51,7 +51,8 @@ fn kept() -> sql.Rows<Kept> {
 // The status is never stored, so an edit can't forget to reopen an analysis. An edit that adds a
 // cause to a tree or a support, or takes one out, is a revision of a branch that was already in it.
 //
-// `last_signed` only depends on the event, so a list can look it up once for each tree.
+// `last_signed` only depends on the event, so a list can look it up once for each tree. With one
+// `exists` over `kept()`, a list by status takes twice as long.
 fn with_status() -> sql.Rows<Analysis> {
   """
     select analysis.*, signer_id, signed_at, statement,
@@ -59,8 +60,11 @@ fn with_status() -> sql.Rows<Analysis> {
         when analysis.id < last_signed.id
           then case when signer_id is null then 'outdated' else 'superseded' end
         when exists (
-          select 1 from {kept()} kept join {access.causes()} using (code)
-          where kept.analysis_id = analysis.id and cause.revision <> kept.revision)
+            select 1 from {access.findings()} join {access.causes()} using (code)
+            where finding.analysis_id = analysis.id and cause.revision <> finding.revision)
+          or exists (
+            select 1 from {access.supports()} join {access.causes()} using (code)
+            where support.analysis_id = analysis.id and cause.revision <> support.revision)
           then case when signer_id is null then 'outdated' else 'reopened' end
         when signer_id is null then 'open'
         else 'signed'
