@@ -106,7 +106,7 @@ A tree can be analyzed if it has at most 3,000 causes and 20,000 links. The larg
 - For each fault, it finds exactly the all-of branches in which that fault alone brings about two or more inputs, each branch once, and those inputs.
 
 **Proved,** for every support that is given to src/knockouts.stet:
-- Supports that are whole and have no cycle are joined into one logic, with no cause lost, made up or changed (src/logic.stet).
+- Supports that are whole and have no cycle are joined into one logic, with no cause lost, made up or changed, as long as the stack holds their depth (src/logic.stet).
 - A safeguard is found to be defeated exactly when its own fault, alone, brings about its `fails_with`.
 - Every second fault that it finds is another basic fault, and knocks the safeguard out when the guarded fault is present too. None is missed, unless the safeguard is defeated, and then none is listed.
 
