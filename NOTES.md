@@ -16,6 +16,8 @@ None.
 10. When I'm told that an account's token is revoked or replaced, no earlier token signs in as that account.
 11. A signature never vouches for a support that has changed, whatever is being edited at that moment.
 12. Every second fault that I'm shown really knocks the safeguard out, and none is missing.
+13. A correction never changes which faults are addressed, or which faults knock a safeguard out.
+14. A correction changes no other safeguard, not even its own copy or original in another analysis.
 
 ## Other rules
 - A code is 1 to 64 lower-case letters, digits and hyphens, and never changes. Two codes are two causes, even if they describe the same part.
@@ -35,7 +37,11 @@ None.
 - The supports of one analysis may have 3,000 different causes and 20,000 links between them. A cause and its links count once, even if the tree has them too. Attaching checks this last, after an unknown `fails_with`. A copy that's too large adds nothing, and only the safeguards that it would take count.
 - Identical safeguards stay separate. A copy takes both, and removing one leaves the other.
 - Safeguards can only be changed while the analysis is open, and then by any reviewer.
+- A correction changes a safeguard's description, and records who made it and when. The safeguard keeps its place in the list and all else but its id. The old wording isn't kept, and a correction isn't an edit to a cause.
+- A corrected safeguard gets a new id, even if it goes back to earlier words, since rule 8 needs an id to stand for the words that were read. The old id is then like a removed one. So of two corrections to one id, the second gets 404, and repeating the idempotency key of a write that showed the old id gets 409.
+- A correction to exactly the same description changes nothing, not even the id. It's still refused if the analysis isn't open.
 - A new analysis starts with no safeguards. A copy leaves out those whose fault has been edited (even if that was undone), has left the tree or has become sufficient alone, and those that are there already, with the same fault, description and `fails_with`, or with none on both. The reviewer who copies one is recorded as its author.
+- Copies go at the end of the list, in the order of the list that they came from. Copying goes by the wording on both sides as it is now, so once either is corrected, copying again takes the safeguard again.
 - A copy keeps `fails_with`, takes its support as it is now, and is judged afresh. So it may be defeated where the original wasn't, or the reverse.
 - A signature has to fit in a request of 256 KiB, which has room for 3,000 ids of any size, or some 25,000 of six digits. A number that's too large for 64 bits isn't taken for an id, and gets 400.
 - An analysis has one signature, which can't be withdrawn. To correct one, sign a new analysis of the tree.
