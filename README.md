@@ -87,10 +87,13 @@ Each takes a bearer token, apart from `GET /healthz`. A list returns up to 100 `
 | Anyone | `GET /analyses/:id/safeguards/:safeguard_id/causes` | The safeguard's support |
 | Anyone | `GET /analyses/:id/safeguards/:safeguard_id/second-faults` | Each other basic `fault` that brings about `fails_with` when the guarded fault is present too. A defeated safeguard has none |
 | Reviewer | `POST /analyses/:id/safeguards`, `DELETE …/safeguards/:safeguard_id` | Attaches a safeguard to a `fault`, with a `description` and perhaps a `fails_with`, or removes one |
+| Reviewer | `PUT /analyses/:id/safeguards/:safeguard_id` | Corrects its `description`. The reply has the safeguard, with its new `id` |
 | Reviewer | `POST /analyses/:id/safeguards/copies` | Copies those that still apply `from_analysis`, another of the same tree |
 | Reviewer | `POST /analyses/:id/signature` | Signs it, with a `statement` and the `safeguard_ids` that the signer read |
 
 `fails_with` is the code of a cause that means "this safeguard has failed". The safeguard keeps that cause and all that's beneath it, as they are when it's attached or copied. That's its *support*, which never changes. If its own fault, alone, brings about `fails_with`, it has `is_defeated: true`, and doesn't address that fault.
+
+A corrected safeguard keeps its place in the list, its fault, its support and its verdict, and takes the `reviewer_id` and `made_at` of the correction. **It gets a new `id`,** so that nobody signs over words that they haven't read, and the old id then gets 404. Sending exactly the same description changes nothing.
 
 `safeguard_ids` has to name exactly the analysis's safeguards, including defeated ones and those on faults that aren't sufficient alone. Order and repeats don't matter, and leaving it out names none. A signature gets 409 `not_open` if the analysis isn't open, or else `unaddressed_faults` if a single fault has no safeguard or only defeated ones, or else `safeguards_differ` if the ids aren't those that are there when it's saved.
 

@@ -33,7 +33,8 @@ spec fn has_safeguard(review: Review, id: Int) -> Bool {
 }
 
 // A signature can only be saved with one of these. `named_ids` has the safeguards that its signer
-// read. A safeguard never changes and its id is never used again, so an id stands for its words.
+// read. A correction gives a safeguard a new id, and no id is used again, so an id stands for its
+// words.
 pub type Clearance { pub readonly review: Review, pub readonly named_ids: List<Int> }
   claim @review.status == :open
   claim every fault in @review.singles { is_addressed(@review, fault) }

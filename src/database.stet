@@ -366,5 +366,15 @@ pub Migrations is db.Schema {
         end $$
         """,
     ),
+    // A correction replaces a safeguard's row. `first_id` is then the id that it had before any
+    // correction, which keeps its place in the list.
+    db.step("add_safeguard_first_id", "alter table safeguard add column first_id bigint"),
+    db.step(
+      "index_safeguards_by_place",
+      """
+        create unique index concurrently if not exists safeguard_by_place
+          on safeguard (analysis_id, coalesce(first_id, id))
+        """,
+    ),
   ]
 }

@@ -89,6 +89,10 @@ pub fn safeguard_with(reviewer: TestClient, analysis: Str, fault: Str, fails_wit
   reviewer.post("{analysis}/safeguards", body.put("fails_with", fails_with).finish())
 }
 
+pub fn correct(reviewer: TestClient, analysis: Str, id: Int, description: Str) -> Reply {
+  reviewer.put("{analysis}/safeguards/{id}", json.object().put("description", description).finish())
+}
+
 pub fn safeguard_ids(reader: TestClient, analysis: Str) -> List<Int> {
   page = reader.get("{analysis}/safeguards")
   List.filled_by(page.int_at("items.size"), at => page.int_at("items.{at}.id"))

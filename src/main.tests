@@ -7,7 +7,7 @@ import server/request_search
 import server/scenarios { TestClient }
 import ./drawings { all_of, any_of, fault }
 import ./helpers {
-  admin, analyze, analyze_and_sign, draw, draw_tree, new_engineer, new_reviewer, put_cause,
+  admin, analyze, analyze_and_sign, correct, draw, draw_tree, new_engineer, new_reviewer, put_cause,
   safeguard, safeguard_ids, safeguard_with, test_keys, with_server,
 }
 
@@ -30,7 +30,8 @@ fn set_up(name: Str) -> Customer {
     "\{\"from_analysis\":{signed.trim_prefix("/analyses/")}}",
   )
   _ = reviewer.delete("{path}/safeguards/{safeguard(reviewer, path, power).int_at("id")}")
-  id = safeguard_with(reviewer, path, power, "{name}-coil").int_at("id")
+  attached = safeguard_with(reviewer, path, power, "{name}-coil").int_at("id")
+  id = correct(reviewer, path, attached, "A crowbar").int_at("id")
   for list in ["causes", "second-faults"] { _ = reviewer.get("{path}/safeguards/{id}/{list}") }
   Customer {
     people: [engineer, reviewer],

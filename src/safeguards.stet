@@ -22,6 +22,7 @@ pub fn add_routes(edit router: http.Router<Text>) {
     group.change("POST /analyses/:id/safeguards/copies", copy_over)
   })
 
+  router.change("PUT /analyses/:id/safeguards/:safeguard_id", correct)
   router.change("DELETE /analyses/:id/safeguards/:safeguard_id", remove)
   router.query("GET /analyses/:id/safeguards/:safeguard_id/causes", list_causes)
   router.query("GET /analyses/:id/safeguards/:safeguard_id/second-faults", list_second_faults)
@@ -38,6 +39,16 @@ data Safeguard is Json, Row {
   copied_from: Int?,  // an analysis
 }
 
+// A list is in the order of `place`, which a correction doesn't change.
+data Placed is Row { safeguard: Safeguard, place: Int }
+
+fn listed_in(analysis_id: Int) -> sql.Rows<Placed> {
+  """
+    select *, coalesce(first_id, id) as place from {access.safeguards()}
+    where analysis_id = {analysis_id}
+    """
+}
+
 data Filter is http.Query { fault: Code? = none }
 
 fn list_safeguards(
@@ -48,9 +59,10 @@ fn list_safeguards(
   paging: owned.Wanted<100>,
 ) -> Page<Safeguard> {
   analyses.check_exists(edit tx, id)
-  var rows = access.safeguards().where("analysis_id = {id}")
+  var rows = listed_in(id)
   if filter.fault is some(fault) { rows = rows.where("fault = {fault}") }
-  tx.page<Safeguard>(rows, "id", paging.page())
+  page = tx.page<Placed>(rows, "place", paging.page())
+  Page { items: page.items.map(each => copy each.safeguard), next: page.next }
 }
 
 // Fails with 404 if the analysis has no such safeguard.
@@ -105,6 +117,32 @@ fn attach(reviewer: Reviewer, edit tx: Tx, id: Int, new: NewSafeguard) -> Create
     values ({id}, {fault}, {new.description}, {new.fails_with}, {is_defeated}, {reviewer.id})
     returning *
     """)))
+}
+
+data Correction is Json { description: Prose }
+
+// A signer names what they read by its id, so new words get a new row, with a new id. That takes
+// the old one's place, and shares its support.
+fn correct(
+  reviewer: Reviewer,
+  edit tx: Tx,
+  id: Int,
+  safeguard_id: Int,
+  new: Correction,
+) -> Safeguard {
+  _ = analyses.get_open(edit tx, id)
+  Placed { safeguard, place } = error.found(tx.find<Placed>(listed_in(id), safeguard_id))
+  if safeguard.description == new.description { return safeguard }
+
+  safeguards = access.safeguards_for_reviewer(reviewer)
+  tx.must_change("delete from {safeguards} where id = {safeguard_id}")
+  row.required(tx.execute_one<Safeguard>("""
+    insert into {safeguards}
+      (analysis_id, fault, description, fails_with, is_defeated, reviewer_id, copied_from, first_id)
+    values ({id}, {safeguard.fault}, {new.description}, {safeguard.fails_with},
+      {safeguard.is_defeated}, {reviewer.id}, {safeguard.copied_from}, {place})
+    returning *
+    """))
 }
 
 fn remove(reviewer: Reviewer, edit tx: Tx, id: Int, safeguard_id: Int) {

@@ -1,0 +1,158 @@
+// Correcting a safeguard's wording.
+import json
+import keys
+import server/scenarios { Reply, TestClient, kill, start, wait }
+import ./drawings { any_of, fault }
+import ./helpers {
+  admin, analyze, conflict, correct, draw, draw_tree, new_engineer, new_reviewer, post_signature,
+  safeguard_ids, test_keys, with_server,
+}
+
+with scenarios
+with Keys, keys.KeyChecks = test_keys()
+
+// Rita (account 3) attaches and signs, and Sam (account 4) corrects. `path` is an analysis's.
+data Desk { ann: TestClient, rita: TestClient, sam: TestClient, path: Text }
+
+fn new_desk() -> Desk {
+  (ann, rita, sam) = (new_engineer("ann"), new_reviewer("rita"), new_reviewer("sam"))
+  draw(ann, [fault("clock"), fault("fet"), fault("ram"), any_of("monitor", ["clock", "ram"])])
+  draw_tree(ann, [any_of("runaway", ["clock", "fet"])])
+  path = analyze(rita, "runaway")
+  for body in [
+    `{"fault":"clock","description":"A watchdgo trips"}`,
+    `{"fault":"fet","description":"The monitor trips at 5 A","fails_with":"monitor"}`,
+    `{"fault":"clock","description":"The moniter catches it","fails_with":"monitor"}`,
+  ] {
+    expect rita.post("{path}/safeguards", body).status() == 201
+  }
+
+  wait(1s)
+  Desk { ann, rita, sam, path }
+}
+
+fn Desk.ids(self) -> List<Int> { safeguard_ids(@rita, @path) }
+
+// Corrects the safeguard at this place in the list.
+fn Desk.correct(self, at: Int, description: Str) -> Reply {
+  correct(@sam, @path, @ids()[at], description)
+}
+
+// The JSON of each safeguard, read a page at a time.
+fn Desk.listed(self, limit: Int = 100) -> List<Text> {
+  var items = List<Text>(), after = ""
+  loop {
+    page = @rita.get("{@path}/safeguards?limit={limit}&after={after}")
+    for at in 0..page.int_at("items.size") { items.push(page.json_at("items.{at}")) }
+    after = json.parse(page.body).at("next").opt_text() else return items
+  }
+}
+
+// One field of each item of one of the analysis's lists.
+fn Desk.column(self, list: Str, field: Str) -> List<Text> {
+  page = @rita.get("{@path}/{list}")
+  List.filled_by(
+    page.int_at("items.size"),
+    at => page.json_at("items.{at}.{field}").trim_chars("\""),
+  )
+}
+
+fn Desk.status(self) -> Text { @rita.get(@path).text_at("status") }
+
+fn made_at(safeguard: Str) -> Moment { json.parse(safeguard).at("made_at").decode<Moment>() }
+
+test "a corrected safeguard keeps its place, and shows who wrote its words and when" {
+  with_server(() => {
+    desk = new_desk()
+    before = desk.listed()
+    reply = desk.correct(0, "A watchdog trips")
+    expect reply.status() == 200 and reply.text_at("description") == "A watchdog trips"
+    expect reply.text_at("fault") == "clock" and reply.json_at("is_defeated") == "false"
+    expect reply.int_at("reviewer_id") == 4 and made_at(reply.body) > made_at(before[0])
+
+    for limit in [100, 1] {
+      expect desk.listed(limit) == [reply.body, before[1], before[2]]
+    }
+
+    expect desk.column("safeguards?fault=clock", "description")
+      == ["A watchdog trips", "The moniter catches it"]
+    expect desk.column("singles", "is_addressed") == ["true", "true"]
+  })
+}
+
+test "a corrected safeguard keeps its support and its verdict, and its analysis stays open" {
+  with_server(() => {
+    desk = new_desk()
+    expect desk.correct(2, "The monitor catches it").json_at("is_defeated") == "true"
+    expect desk.correct(1, "The monitor trips at 3 A").status() == 200
+    reply = desk.correct(1, "The monitor trips at 2 A")
+    expect reply.text_at("fails_with") == "monitor" and reply.json_at("is_defeated") == "false"
+    expect desk.column("safeguards", "description")
+      == ["A watchdgo trips", "The monitor trips at 2 A", "The monitor catches it"]
+
+    id = reply.int_at("id")
+    expect desk.column("safeguards/{id}/causes", "code") == ["clock", "monitor", "ram"]
+    expect desk.column("safeguards/{id}/second-faults", "fault") == ["clock", "ram"]
+    expect desk.status() == "open" and desk.column("edits", "code") == []
+
+    expect desk.ann.put("/causes/ram", `{"revision":1,"title":"New","kind":"fault"}`).status()
+      == 200
+    expect desk.status() == "outdated"
+    expect conflict(desk.correct(0, "A watchdog trips")) == "not_open"
+  })
+}
+
+test "a correction to exactly the same words changes nothing" {
+  with_server(() => {
+    desk = new_desk()
+    before = desk.listed()
+    reply = desk.correct(0, "A watchdgo trips")
+    expect reply.status() == 200 and reply.body == before[0] and desk.listed() == before
+
+    for words in ["a watchdgo trips", "a watchdgo trips "] {
+      expect desk.correct(0, words).text_at("description") == words
+    }
+  })
+}
+
+test "a correction takes a reviewer, a description alone, and a safeguard of an open analysis" {
+  with_server(() => {
+    desk = new_desk()
+    (before, id) = (desk.listed(), desk.ids()[0])
+    target = "{desk.path}/safeguards/{id}"
+    for refused in [
+      desk.sam.put(target, `{}`),
+      desk.correct(0, "   "),
+      desk.correct(0, "\u{200b}"),
+      desk.correct(0, "d".repeat(4001)),
+    ] {
+      expect refused.status() == 400 and refused.text_at("field") == "description"
+    }
+
+    expect desk.sam.put(target, `{"description":"Good","fails_with":"monitor"}`).status() == 400
+    expect [desk.ann, admin()].all(client => correct(client, desk.path, id, "Good").status() == 403)
+    for other in [analyze(desk.rita, "runaway"), "/analyses/9"] {
+      expect correct(desk.sam, other, id, "Good").status() == 404
+    }
+
+    expect correct(desk.sam, desk.path, 99, "Good").status() == 404
+    expect post_signature(desk.rita, desk.path).status() == 201
+    for (which, words) in [(id, "Good"), (id, "A watchdgo trips"), (99, "Good")] {
+      expect conflict(correct(desk.sam, desk.path, which, words)) == "not_open"
+    }
+
+    expect desk.listed() == before
+  })
+}
+
+test "a correction outlasts a restart, and can then be signed" {
+  with_server(() => {
+    desk = new_desk()
+    expect desk.correct(0, "A watchdog trips").status() == 200
+    before = desk.listed()
+    kill()
+    start([])
+    expect desk.listed() == before
+    expect post_signature(desk.rita, desk.path).status() == 201
+  })
+}
