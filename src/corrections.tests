@@ -156,3 +156,30 @@ test "a correction outlasts a restart, and can then be signed" {
     expect post_signature(desk.rita, desk.path).status() == 201
   })
 }
+
+// ## Copies
+
+fn Desk.copy_first(self) -> Int {
+  @rita.post("{@path}/safeguards/copies", `{"from_analysis":1}`).int_at("copied")
+}
+
+test "copying goes by the list's order and its wording as it is now, and a copy is corrected alone" {
+  with_server(() => {
+    a = new_desk()
+    expect a.correct(0, "A watchdog trips").status() == 200
+    originals = a.listed()
+    b = Desk { ..a, path: analyze(a.rita, "runaway") }
+    expect b.copy_first() == 3
+    expect b.column("safeguards", "description")
+      == ["A watchdog trips", "The monitor trips at 5 A", "The moniter catches it"]
+
+    expect b.correct(0, "A watchdog trips within 10 ms").int_at("copied_from") == 1
+    expect a.listed() == originals
+    expect b.copy_first() == 1
+    expect b.column("safeguards", "description")[3] == "A watchdog trips"
+
+    copies = b.listed()
+    expect a.correct(2, "The monitor catches it").status() == 200
+    expect b.listed() == copies
+  })
+}

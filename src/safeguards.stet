@@ -205,7 +205,7 @@ fn copy_over(reviewer: Reviewer, edit tx: Tx, id: Int, source: Source) -> Copied
       {reviewer.id}, {from}
     from unnest({ids}::bigint[], {verdicts}::boolean[]) as judged (id, is_defeated)
       join {access.safeguards()} earlier on earlier.id = judged.id
-    order by earlier.id
+    order by coalesce(earlier.first_id, earlier.id)
     """)
   Copied { copied }
 }
