@@ -4,8 +4,8 @@ import keys
 import server/scenarios { Reply, TestClient, kill, start, wait }
 import ./drawings { any_of, fault }
 import ./helpers {
-  admin, analyze, conflict, correct, draw, draw_tree, new_engineer, new_reviewer, post_signature,
-  safeguard_ids, test_keys, with_server,
+  admin, analyze, conflict, correct, count_tries, draw, draw_tree, new_engineer, new_reviewer,
+  post_signature, race, safeguard_ids, sign_naming, test_keys, with_server,
 }
 
 with scenarios
@@ -181,5 +181,125 @@ test "copying goes by the list's order and its wording as it is now, and a copy 
     copies = b.listed()
     expect a.correct(2, "The monitor catches it").status() == 200
     expect b.listed() == copies
+  })
+}
+
+// ## Signatures, and other reviewers
+
+test "nobody signs over a correction that they haven't read, even one that was undone" {
+  with_server(() => {
+    desk = new_desk()
+    read = desk.ids()
+    for words in ["TBD", "A watchdgo trips"] {
+      expect desk.correct(0, words).status() == 200
+      expect conflict(sign_naming(desk.rita, desk.path, read)) == "safeguards_differ"
+    }
+
+    reread = desk.ids()
+    expect desk.correct(0, "A watchdgo trips").status() == 200
+    expect sign_naming(desk.rita, desk.path, reread).status() == 201
+  })
+}
+
+test "a corrected safeguard's old id is gone, and a repeated request changes nothing" {
+  with_server(() => {
+    desk = new_desk()
+    (id, keyed) = (desk.ids()[1], desk.sam.with_header("idempotency-key", "the only key"))
+    first = correct(keyed, desk.path, id, "At 3 A")
+    after = desk.listed()
+    expect first.status() == 200 and correct(keyed, desk.path, id, "At 3 A").body == first.body
+
+    gone = "{desk.path}/safeguards/{id}"
+    expect correct(desk.rita, desk.path, id, "At 2 A").status() == 404
+    expect desk.rita.get("{gone}/causes").status() == 404 and desk.rita.delete(gone).status() == 404
+    expect desk.listed() == after
+
+    expect desk.correct(1, "At 1 A").status() == 200
+    expect correct(keyed, desk.path, id, "At 3 A").status() == 409
+    expect desk.column("safeguards", "description")[1] == "At 1 A"
+  })
+}
+
+test "if a correction races a signature, only one succeeds" {
+  with_server(() => {
+    desk = new_desk()
+    (ids, before) = (desk.ids(), desk.listed())
+    (signed, corrected) = race(
+      () => sign_naming(desk.rita, desk.path, ids),
+      () => correct(desk.sam, desk.path, ids[0], "TBD"),
+    )
+    if signed.status() == 201 {
+      expect conflict(corrected) == "not_open" and desk.listed() == before
+    } else {
+      expect conflict(signed) == "safeguards_differ" and desk.status() == "open"
+      expect desk.listed() == [corrected.body, before[1], before[2]]
+    }
+  })
+}
+
+test "a signature is refused if a safeguard is corrected while it's being saved" {
+  with_server(() => {
+    desk = new_desk()
+    ids = desk.ids()
+    _ = count_tries(
+      () => expect conflict(sign_naming(desk.rita, desk.path, ids)) == "safeguards_differ",
+      () => expect desk.correct(0, "TBD").status() == 200,
+    )
+  })
+}
+
+test "a correction is refused if the analysis is signed while it's being saved" {
+  with_server(() => {
+    desk = new_desk()
+    (ids, before) = (desk.ids(), desk.listed())
+    _ = count_tries(
+      () => expect conflict(correct(desk.rita, desk.path, ids[0], "TBD")) == "not_open",
+      () => expect sign_naming(desk.sam, desk.path, ids).status() == 201,
+    )
+    expect desk.listed() == before
+  })
+}
+
+test "if two reviewers correct a safeguard at once, one is refused, and it's listed once" {
+  with_server(() => {
+    desk = new_desk()
+    (id, before) = (desk.ids()[1], desk.listed())
+    (by_rita, by_sam) = race(
+      () => correct(desk.rita, desk.path, id, "At 3 A"),
+      () => correct(desk.sam, desk.path, id, "At 2 A"),
+    )
+    expect [by_rita.status(), by_sam.status()].sorted() == [200, 404]
+    saved = if by_rita.status() == 200 { by_rita } else { by_sam }
+    expect desk.listed() == [before[0], saved.body, before[2]]
+  })
+}
+
+test "if a correction races a removal, only one succeeds" {
+  with_server(() => {
+    desk = new_desk()
+    (id, before) = (desk.ids()[1], desk.listed())
+    (corrected, removed) = race(
+      () => correct(desk.sam, desk.path, id, "At 3 A"),
+      () => desk.rita.delete("{desk.path}/safeguards/{id}"),
+    )
+    if corrected.status() == 200 {
+      expect removed.status() == 404 and desk.listed() == [before[0], corrected.body, before[2]]
+    } else {
+      expect (corrected.status(), removed.status()) == (404, 204)
+      expect desk.listed() == [before[0], before[2]]
+    }
+  })
+}
+
+test "if a correction races a copy, that takes the safeguard once, in its place" {
+  with_server(() => {
+    a = new_desk()
+    (b, id) = (Desk { ..a, path: analyze(a.rita, "runaway") }, a.ids()[0])
+    (corrected, copied) = race(
+      () => correct(a.sam, a.path, id, "A watchdog trips"),
+      () => b.rita.post("{b.path}/safeguards/copies", `{"from_analysis":1}`),
+    )
+    expect corrected.status() == 200 and copied.int_at("copied") == 3
+    expect b.column("safeguards", "description")[0][..] is "A watchdgo trips" | "A watchdog trips"
   })
 }

@@ -120,6 +120,14 @@ pub fn analyze_and_sign(reviewer: TestClient, event: Str) -> Text {
   path
 }
 
+// Runs both at the same moment, in either order.
+pub fn race(first: concurrent fn() -> Reply, second: concurrent fn() -> Reply) -> (Reply, Reply) {
+  at = each(0, 1)
+  replies =
+    simulate(only: [], () => tasks.map_index(2, i => if i == at { first() } else { second() }))
+  (copy replies[at], copy replies[1 - at])
+}
+
 // A write by account 2 or 3 stops at its first row, which names them, until `meanwhile` is done.
 // Returns how many times it was tried.
 pub fn count_tries(held_up: concurrent fn(), meanwhile: fn()) -> Int {

@@ -7,7 +7,7 @@ import server/test_db
 import ./drawings { all_of, any_of, fault }
 import ./helpers {
   analyze, conflict, count_tries, draw, draw_tree, new_engineer, new_reviewer, post_signature,
-  put_cause, safeguard, safeguard_ids, safeguard_with, sign_naming, test_keys, with_server,
+  put_cause, race, safeguard, safeguard_ids, safeguard_with, sign_naming, test_keys, with_server,
 }
 
 with scenarios
@@ -283,14 +283,6 @@ test "a safeguard that isn't copied brings no support" {
 }
 
 // ## Races
-
-// Runs both at the same moment, in either order.
-fn race(first: concurrent fn() -> Reply, second: concurrent fn() -> Reply) -> (Reply, Reply) {
-  at = each(0, 1)
-  replies =
-    simulate(only: [], () => tasks.map_index(2, i => if i == at { first() } else { second() }))
-  (copy replies[at], copy replies[1 - at])
-}
 
 test "if an edit to a support races a signature, that's refused or the edit reports reopening it" {
   with_server(() => {
