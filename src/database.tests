@@ -7,8 +7,8 @@ import server/test_db
 import ./database
 import ./drawings { all_of, fault }
 import ./helpers {
-  admin, analyze, draw, draw_tree, new_engineer, new_reviewer, post_signature, put_cause, safeguard,
-  safeguard_with, test_keys, with_server, with_token,
+  admin, analyze, correct, draw, draw_tree, new_engineer, new_reviewer, post_signature, put_cause,
+  safeguard, safeguard_with, test_keys, with_server, with_token,
 }
 import ./main
 
@@ -242,6 +242,16 @@ test "a stored safeguard has no support, isn't defeated, and still addresses its
     }
 
     expect post_signature(new_reviewer("sam"), "/analyses/4").status() == 201
+  })
+}
+
+test "a stored safeguard can be corrected, and keeps its place" {
+  with_upgrade(signed_out_of_order, () => {
+    (sam, path) = (new_reviewer("sam"), "/analyses/4")
+    stored = sam.get("{path}/safeguards")
+    reply = correct(sam, path, stored.int_at("items.0.id"), "A 2 A fuse")
+    expect sam.get("{path}/safeguards").json_at("items")
+      == "[{reply.body},{stored.json_at("items.1")}]"
   })
 }
 

@@ -5,8 +5,8 @@ import keys
 import server/scenarios { TestClient, kill, start }
 import ./drawings { all_of, any_of, fault, minimal_cut_sets, reached }
 import ./helpers {
-  admin, analyze, conflict, draw, draw_tree, new_engineer, new_reviewer, sign_naming, test_keys,
-  with_server,
+  admin, analyze, conflict, correct, draw, draw_tree, new_engineer, new_reviewer, sign_naming,
+  test_keys, with_server,
 }
 import ./logic { Definition, Kind }
 
@@ -34,6 +34,7 @@ type Action =
   | run(Event)
   | attach(Back, Fault, Wording)
   | attach_with(Back, Fault, Code)  // which it fails with
+  | correct(Back, u8, Wording)
   | remove(Back, u8)
   | copy_over(Back, Back)  // into the first, from the second
   | rerun_and_copy(Back)
@@ -90,7 +91,7 @@ data Remembered {
 data World {
   engineers: List<TestClient>,
   rita: TestClient,  // account 4, who attaches, reads and signs
-  sam: TestClient,   // account 5, who removes and copies
+  sam: TestClient,   // account 5, who corrects, removes and copies
   catalog: Map<Text, Version> = Map(),
   team_of: Map<Text, Int> = Map(),
   are_swapped: Bool = false,
@@ -242,6 +243,27 @@ fn World.attach(edit self, at: Int, code: Str, wording: Wording, fails_with: Cod
   }
 }
 
+fn World.correct(edit self, at: Int, pick: u8, wording: Wording) {
+  if @analyses[at].safeguards.is_empty() { return }
+  index = Int(pick) % @analyses[at].safeguards.size
+  (before, description) = (copy @analyses[at].safeguards[index], "The {wording} safeguard")
+  reply = correct(@sam, path_of(at), before.id, description)
+  if @status(at) != "open" {
+    expect conflict(reply) == "not_open"
+    return
+  }
+
+  if description != before.description {
+    id = @next_safeguard_id
+    @analyses[at].safeguards[index] = Safeguard { ..before, id, description, reviewer_id: 5 }
+    @supports[id] = copy @supports[before.id]
+    @next_safeguard_id += 1
+  }
+
+  expect reply.status() == 200
+  expect json.decode<Safeguard>(reply.body) == @analyses[at].safeguards[index]
+}
+
 fn World.remove(edit self, at: Int, pick: u8) {
   if @analyses[at].safeguards.is_empty() { return }
   index = Int(pick) % @analyses[at].safeguards.size
@@ -359,6 +381,7 @@ fn World.act(edit self, action: Action) {
     :run(event) => @run(event.name)
     :attach(back, target, wording) => @attach(@at(back), target.name, wording)
     :attach_with(back, target, code) => @attach(@at(back), target.name, :usual, code)
+    :correct(back, pick, wording) => @correct(@at(back), pick, wording)
     :remove(back, pick) => @remove(@at(back), pick)
     :copy_over(into, from) => @copy_over(@at(into), @at(from))
     :rerun_and_copy(back) => {
@@ -525,6 +548,27 @@ test "each kind of edit to a support reopens its analysis, and shows in a copy" 
   })
 }
 
+test "correcting an original and a copy changes no support, no verdict and no other safeguard" {
+  set_time_limit(120s)
+  (original, copied) = (u8(each(0..3)), u8(each(0..3)))
+  with_server(() => {
+    var world = new_world()
+    world.act(:run(:left))
+    for (target, code) in [(Fault.c, Code.left), (:a, :monitor), (:c, :d)] {
+      world.act(:attach_with(0, target, code))
+    }
+
+    for action in [Action.rerun_and_copy(0), :correct(1, original, :other)] { world.act(action) }
+    world.expect_records()
+    for action in [Action.correct(0, copied, :other), :copy_over(0, 1), :rerun_and_copy(0)] {
+      world.act(action)
+    }
+
+    for action in [Action.sign(0), :revise(:retitle(:d))] { world.act(action) }
+    world.expect_records()
+  })
+}
+
 // What can happen to an analysis of "left" that has safeguards on a and then c, the single fault.
 const meddling: List<Action> = [
   :attach(0, :b, :usual),
@@ -533,6 +577,8 @@ const meddling: List<Action> = [
   :remove(0, 1),
   :remove(0, 2),  // After a third is attached, this undoes that.
   :copy_over(0, 1),
+  :correct(0, 1, :other),
+  :correct(0, 1, :usual),  // This changes nothing, or undoes the one above.
 ]
 
 test "a signature covers just what its signer read, whichever two changes come between" {
