@@ -42,7 +42,9 @@ assert timed("copying again", lambda: reviewer.call("POST", f"{path}/safeguards/
 
 copies = list(reviewer.items(f"{path}/safeguards"))
 assert [(each["fails_with"], each["is_defeated"]) for each in copies] == [(link, False) for link in links]
-deepest = f"{path}/safeguards/{copies[0]['id']}"
+longest = {"description": "\N{FIRE}" * 4000}
+corrected = timed("correcting", lambda: reviewer.call("PUT", f"{path}/safeguards/{copies[0]['id']}", longest))
+deepest = f"{path}/safeguards/{corrected['id']}"
 assert [cause["code"] for cause in timed("reading a support", lambda: list(reviewer.items(f"{deepest}/causes")))] == links
 assert [each["fault"] for each in timed("reading second faults", lambda: list(reviewer.items(f"{deepest}/second-faults")))] == links[-1:]
 

@@ -2,6 +2,7 @@
 """An analysis with 3,000 safeguards is signed in one request, with the longest statement.
 
 They're copied in one request too, though they're on one fault and differ only in their last words.
+Some of the copies are then corrected to the longest description, and all keep their order.
 """
 from served import analyze, analyze_again, draw, reviewer, timed
 
@@ -23,3 +24,14 @@ _, path = analyze_again(fault)
 for count in (3000, 0):
     copied = timed("copying", lambda: reviewer.call("POST", f"{path}/safeguards/copies", {"from_analysis": 1}))
     assert copied == {"copied": count}, copied
+
+listed = list(reviewer.items(f"{path}/safeguards"))
+for at in range(2999, -1, -15):
+    words = str(at).rjust(4000, "\N{FIRE}")
+    listed[at] = reviewer.call("PUT", f"{path}/safeguards/{listed[at]['id']}", {"description": words})
+    assert listed[at]["description"] == words
+assert timed("listing", lambda: list(reviewer.items(f"{path}/safeguards"))) == listed
+
+_, path = analyze_again(fault)
+timed("copying corrections", lambda: reviewer.call("POST", f"{path}/safeguards/copies", {"from_analysis": 2}))
+assert [each["description"] for each in reviewer.items(f"{path}/safeguards")] == [each["description"] for each in listed]
