@@ -124,6 +124,7 @@ test "a correction takes a reviewer, a description alone, and a safeguard of an 
       desk.sam.put(target, `{}`),
       desk.correct(0, "   "),
       desk.correct(0, "\u{200b}"),
+      desk.correct(0, "a\u{0}b"),
       desk.correct(0, "d".repeat(4001)),
     ] {
       expect refused.status() == 400 and refused.text_at("field") == "description"
