@@ -17,7 +17,7 @@ It listens on 127.0.0.1:8080, unless you set HOST or PORT. Set HOSTS to the name
 
 Only ADMIN_TOKEN signs in as account 1, the first admin. To revoke it, change the setting and restart every copy.
 
-To upgrade from a build that has no `fails_with`, stop all of its copies first, since they'd copy a defeated safeguard as a sound one. Such a build won't start on the database afterwards.
+To upgrade from a build that has no `fails_with`, stop all of its copies first, since they'd copy a defeated safeguard as a sound one. Such a build won't start on the database afterwards. A build that has `fails_with` but no corrections can share the database, though it lists and copies a corrected safeguard as if it had just been attached.
 
 ## An example
 Two brakes hold an arm, and both take their power from one supply. Run this on an empty database, in a shell that has the same ADMIN_TOKEN.
@@ -66,7 +66,7 @@ get $RITA /analyses/1/edits              # Ann's edits to crowbar and spare
 ```
 
 ## Routes
-Each takes a bearer token, apart from `GET /healthz`. A list returns up to 100 `items`, and if there are more, a `next` to pass as `?after=`. A write that repeats an `Idempotency-Key` header gets the first reply, unless it replaces or revokes a token, which is done each time. A refusal has an `error`, and may have a `code` or the `field` that's wrong.
+Each takes a bearer token, apart from `GET /healthz`. A list returns up to 100 `items`, and if there are more, a `next` to pass as `?after=`. A write that repeats an `Idempotency-Key` header gets the first reply, unless it replaces or revokes a token, which is done each time, or that reply shows a safeguard that has since been removed or corrected, which gets 409. A refusal has an `error`, and may have a `code` or the `field` that's wrong.
 
 | Who | Route | What it does |
 |-|-|-|
@@ -131,11 +131,12 @@ The proofs stop at SQL. They don't say which rows a statement reads or writes, t
 **Only tested:**
 - Reading a tree from the database, storing the findings, and showing them. Generated trees are compared with a textbook model, both in memory and through the API, down to the counts and each weak point's backups.
 - Reading and keeping a support, storing each safeguard's verdict, and showing those and its second faults. The generated reviews below compare them with the textbook model.
-- Reading the facts that a signature is cleared on, and that the safeguards are still those when it's saved. Attaching, removing and copying are tried two at a time between a reading and a signature.
-- An analysis's status, an edit's `reopened` list, an analysis's `/edits`, and which safeguards are copied. Generated reviews are compared with a plain model. They have two teams, edits to faults and branches, handovers, safeguards with and without supports that are attached, removed and copied, and restarts. A copy is also tried after each kind of edit to a tree or a support.
+- That a correction keeps a safeguard's place, support and verdict, changes no other safeguard, and gives new words a new id. The generated reviews below compare that with the plain model.
+- Reading the facts that a signature is cleared on, and that the safeguards are still those when it's saved. Attaching, correcting, removing and copying are tried two at a time between a reading and a signature.
+- An analysis's status, an edit's `reopened` list, an analysis's `/edits`, and which safeguards are copied. Generated reviews are compared with a plain model. They have two teams, edits to faults and branches, handovers, safeguards with and without supports that are attached, corrected, removed and copied, and restarts. A copy is also tried after each kind of edit to a tree or a support.
 - That a token stops working once it's revoked or replaced, over generated histories of both, with repeated idempotency keys.
-- Opening a database from before supports, and before the rules on later signatures and on account 1's token.
+- Opening a database from before corrections and supports, and before the rules on later signatures and on account 1's token.
 - Roles, teams, and refusing cycles, stale edits and blank text.
-- Races: of an edit with another edit, a handover, an analysis or a signature, of a signature with a new safeguard, a removal or a copy, of two signatures of one tree, and of copies with each other. An edit to a support also races a signature, new safeguards and a copy, and a removal races a safeguard with the same causes.
+- Races: of an edit with another edit, a handover, an analysis or a signature, of a signature with a new safeguard, a removal or a copy, of two signatures of one tree, and of copies with each other. An edit to a support also races a signature, new safeguards and a copy, and a removal races a safeguard with the same causes. A correction races a signature, another correction, a removal and a copy.
 - That saving an analysis conflicts with no other write.
-- The largest and the deepest trees, the limits on supports, and copying and signing 3,000 safeguards, which the scripts in test/ run through the built program. The largest tree is also analyzed while causes are being added. slow/most_supports.py, which the gate doesn't run, copies and signs 3,000 safeguards whose supports all differ and are together at both limits.
+- The largest and the deepest trees, the limits on supports, copying and signing 3,000 safeguards, and correcting some of those, which the scripts in test/ run through the built program. The largest tree is also analyzed while causes are being added. slow/most_supports.py, which the gate doesn't run, copies and signs 3,000 safeguards whose supports all differ and are together at both limits.
