@@ -102,23 +102,25 @@ An analysis is `open` until it's `signed`. An edit to any cause in its tree, or 
 A tree can be analyzed if it has at most 3,000 causes and 20,000 links. The largest, with over four million pairs, takes about 5 seconds and 120 MB. The supports of one analysis may together have as many again, and attaching or copying beyond that gets 422 `tree_too_large`. At both limits, copying 3,000 safeguards takes about a second.
 
 ## What's proved, and what isn't
-**Proved,** for every tree that is given to the expansion (src/ordering.stet, src/logic.stet, src/expansion.stet and src/weak_points.stet):
-- Every whole tree with no cycle is accepted, in whatever order its causes are read, as long as the stack holds its depth.
-- No cause is lost or made up. A code is one cause however many branches reach it, and each cause has the kind and the inputs that its definition gives.
-- Every single fault and pair that it finds triggers the event, none is missed, and no pair contains a fault that is sufficient alone. Each pair is found once, under the code that sorts first.
-- For each fault, it finds exactly the all-of branches in which that fault alone brings about two or more inputs, each branch once, and those inputs.
+The proofs are about what's worked out from a tree, a support or a review once it has been read. Handing the proved code the right values from a request and the database, storing its answers and showing them are only tested. So is the rule that a stored tree has all of its causes and no cycle.
 
-**Proved,** for every support that is given to src/knockouts.stet:
-- Supports that are whole and have no cycle are joined into one logic, with no cause lost, made up or changed, as long as the stack holds their depth (src/logic.stet).
+**Proved of a tree** (src/ordering.stet, src/logic.stet, src/expansion.stet and src/weak_points.stet):
+- A tree that has all of its causes and no cycle is accepted, in whatever order they're read.
+- No cause is lost or made up, or has its kind or its inputs changed. A code is one cause, however many branches reach it.
+- Every single fault and pair that's found triggers the event, none is missed, and no pair contains a fault that is sufficient alone. Each pair is found once, under the code that sorts first.
+- A fault is found to be a weak point of an all-of branch exactly when it alone brings about two or more of that branch's inputs. Each such branch is found once, with just those inputs.
+
+**Proved of a safeguard's support** (src/logic.stet and src/knockouts.stet):
+- Supports that have all of their causes and no cycle are accepted together, with no cause lost, made up or changed.
 - A safeguard is found to be defeated exactly when its own fault, alone, brings about its `fails_with`.
-- Every second fault that it finds is another basic fault, and knocks the safeguard out when the guarded fault is present too. None is missed, unless the safeguard is defeated, and then none is listed.
+- Every second fault that's found is another basic fault, and knocks the safeguard out when the guarded fault is present too. None is missed, except that a defeated safeguard lists none.
 
-**Proved,** between the database's statements:
-- An analysis has exactly one finding for each cause that was read, with the revision that was read and that cause's own results. Saving it sends all of those findings, unchanged, under the new analysis's id (src/running.stet).
-- The inputs that are accepted for a branch are exactly those that were given, with none twice, so one input can't pass for two backups (src/causes.stet).
-- Signing is cleared exactly when the analysis is open, each of its single faults has a safeguard that isn't marked as defeated, and the signer named all of its safeguards and no others (src/clearance.stet). That says nothing of what a safeguard's words are.
+It isn't proved that a very deep tree or support fits on the stack. The deepest that the limits allow are tested.
 
-The proofs stop at SQL. They don't say which rows a statement reads or writes, that a stored tree is whole and has no cycle, or what a route replies.
+**Proved of editing, saving and signing:**
+- If a branch is accepted, its inputs are exactly those that were given, with none twice. So one input can't pass for two backups (src/causes.stet).
+- An analysis has one *finding* for each cause that was read, and no others. That holds the revision that was read, whether the cause is a single fault, its pairs, and the branches of which it's a weak point. All the findings are sent to the database unchanged, under the new analysis's id (src/running.stet). The analysis's counts aren't part of this proof.
+- A signature is allowed exactly when the analysis is open, each single fault has a safeguard that isn't marked as defeated, and the signer named the ids of all its safeguards and no others (src/clearance.stet). Working out whether it's open is only tested, and so is the rule that an id stands for the words that the signer read.
 
 **Checked by the database at each commit** (src/database.stet), with a test that tries to break each rule:
 - A signed analysis has a safeguard that isn't marked as defeated for every single fault, and its tree and supports were current when it was signed. The database doesn't check that the mark is right.
