@@ -23,6 +23,12 @@ pub fn brakes() -> List<Definition> {
   ]
 }
 
+// Two brakes that share a supply, and the parts that can be grouped with them.
+pub fn brake_parts() -> List<Definition> {
+  ["coil", "latch", "pad", "pin", "power"].map(code => fault(code))
+    + [any_of("main", ["pad", "power"]), any_of("spare", ["coil", "power"])]
+}
+
 // A recipe for a branch. Each pick chooses among the causes that come before it.
 pub data Sketch { is_all_of: Bool, first_pick: u8, more_picks: Picks }
 pub type Picks = List<u8> where it.size <= 3

@@ -1,7 +1,9 @@
 import keys
 import server/scenarios
-import ./drawings { Sketches, all_of, any_of, brakes, drawn_from, fault, minimal_cut_sets, reached }
-import ./helpers { analyze, draw_tree, new_engineer, put_cause, test_keys, with_server }
+import ./drawings {
+  Sketches, all_of, any_of, brake_parts, brakes, drawn_from, fault, minimal_cut_sets, reached,
+}
+import ./helpers { analyze, draw, draw_tree, new_engineer, put_cause, test_keys, with_server }
 import ./logic { Definition }
 
 with scenarios
@@ -131,4 +133,59 @@ test "a weak point names just the backups that it takes out, in each branch" {
     all_of("a-holds", ["w-brakes", "power", "latch"]),
     all_of("m-drops", ["z-main", "a-holds", "x-third"]),
   ]))
+}
+
+// ## Grouped backups
+
+// Describes each branch of each weak point, as "fault of branch: backup backup".
+fn described(client: scenarios.TestClient, path: Str) -> List<Text> {
+  points = all_items<WeakPoint>(client, "{path}/weak-points")
+  expect client.get(path).int_at("weak_point_count") == points.size
+  points.flat_map(point => {
+    defeats = json.decode<Defeats>(client.get("{path}/weak-points/{point.fault}").body).branches
+    expect defeats.map(each => copy each.branch) == point.branches
+    defeats.map(each => "{point.fault} of {each.branch}: {each.backups.join(" ")}")
+  })
+}
+
+test "a weak point is found though one of its backups is grouped with another part" {
+  with_server(() => {
+    ann = new_engineer("ann")
+    draw(ann, brake_parts())
+    draw_tree(ann, [all_of("group", ["pin", "spare"]), all_of("drop", ["group", "main"])])
+    path = analyze(ann, "drop")
+    expect combinations(ann, path) == [["pin", "power"]]
+    expect described(ann, path) == ["power of drop: group main"]
+    expect ann.get("{path}/weak-points").json_at("items.0.is_single") == "false"
+  })
+}
+
+test "a weak point is found through groups of groups, but not through an any-of branch" {
+  with_server(() => {
+    ann = new_engineer("ann")
+    draw(ann, brake_parts())
+    draw(ann, [all_of("group", ["pin", "spare"]), all_of("outer", ["group", "latch"])])
+    draw_tree(ann, [all_of("drop", ["main", "outer"])])
+    first = analyze(ann, "drop")
+    expect combinations(ann, first) == []
+    expect described(ann, first) == ["power of drop: main outer"]
+
+    expect put_cause(ann, 1, any_of("outer", ["group", "latch"])).status() == 200
+    second = analyze(ann, "drop")
+    expect combinations(ann, second) == [["latch", "pad"], ["latch", "power"], ["pin", "power"]]
+    expect described(ann, second) == []
+  })
+}
+
+test "a weak point belongs to just the branches that have two inputs which it weakens" {
+  with_server(() => {
+    ann = new_engineer("ann")
+    draw(ann, brake_parts())
+    draw_tree(ann, [all_of("group", ["main", "pin", "spare"]), all_of("drop", ["group", "latch"])])
+    expect described(ann, analyze(ann, "drop")) == ["power of group: main spare"]
+
+    draw(ann, [all_of("left", ["pad", "power"]), all_of("right", ["coil", "power"])])
+    expect put_cause(ann, 1, all_of("drop", ["left", "right"])).status() == 200
+    expect described(ann, analyze(ann, "drop")) == ["power of drop: left right"]
+  })
 }
