@@ -55,3 +55,31 @@ pub fn branches_defeated_by(logic: Logic, fault: Int) -> List<Int> {
 
   defeats_by(logic, fault).map(defeat => defeat.branch)
 }
+
+// ## Grouping
+
+spec fn is_all_of(logic: Logic, at: Int) -> Bool {
+  0 <= at < logic.causes.size and logic.causes[at].kind == :all_of
+}
+
+// Whether `part` is the cause at `at`, or is beneath it with only all-of branches between.
+spec fn holds(logic: Logic, at: Int, part: Int) -> Bool {
+  decreases max(at, 0)
+
+  part == at
+    or (is_all_of(logic, at)
+      and any input in logic.causes[at].inputs { 0 <= input < at and holds(logic, input, part) })
+}
+
+// A fault that brings about two backups is found, however deeply each has been grouped.
+pub proof fn grouping_hides_nothing(logic: Logic, fault: Int, branch: Int, one: Int, other: Int) {
+  require occurs(logic.causes, one, fault, fault), occurs(logic.causes, other, fault, fault)
+  require is_all_of(logic, branch)
+  require any first in logic.causes[branch].inputs {
+    any second in logic.causes[branch].inputs {
+      first != second and holds(logic, first, one) and holds(logic, second, other)
+    }
+  }
+
+  claim defeats_by(logic, fault).any(defeat => defeat.branch == branch)
+}
