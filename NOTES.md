@@ -18,6 +18,7 @@ None.
 12. Every second fault that I'm shown really knocks the safeguard out, and none is missing.
 13. A correction never changes which faults are addressed, or which faults knock a safeguard out.
 14. A correction changes no other safeguard, not even its own copy or original in another analysis.
+15. Grouping some of an all-of branch's inputs under another all-of branch never hides a weak point.
 
 ## Other rules
 - A code is 1 to 64 lower-case letters, digits and hyphens, and never changes. Two codes are two causes, even if they describe the same part.

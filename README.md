@@ -6,6 +6,8 @@ An HTTP service that expands fault trees into every single fault and pair of fau
 
 **A safeguard without `fails_with` isn't checked.** It's only words, so it addresses its fault even if that fault would knock it out, and no edit to what it depends on reopens anything.
 
+**Weak points aren't followed through an any-of branch that still holds.** A fault *weakens* a cause if it alone brings that cause about, or if the cause is an all-of branch with an input that it weakens. It's a weak point of an all-of branch if it weakens two or more of that branch's own inputs, which are its `backups`. Nothing else weakens an any-of branch. So if a backup is any of a latch and an all-of group, a fault that takes out only part of that group doesn't count against it.
+
 ## Running it
 It needs Postgres 14 or later, and creates its own tables. Any number of copies can share the database.
 
@@ -17,7 +19,7 @@ It listens on 127.0.0.1:8080, unless you set HOST or PORT. Set HOSTS to the name
 
 Only ADMIN_TOKEN signs in as account 1, the first admin. To revoke it, change the setting and restart every copy.
 
-To upgrade from a build that has no `fails_with`, stop all of its copies first, since they'd copy a defeated safeguard as a sound one. Such a build won't start on the database afterwards. A build that has `fails_with` but no corrections can share the database, though it lists and copies a corrected safeguard as if it had just been attached.
+To upgrade from a build that doesn't find the weak points of grouped backups, stop all of its copies first, since they'd hide those. Such a build won't start on the database afterwards. Its analyses keep their status, and show the same weak points and backups as before, which count only the inputs that a fault alone brings about. **Analyze each tree again to see the new ones.**
 
 ## An example
 Two brakes hold an arm, and both take their power from one supply. Run this on an empty database, in a shell that has the same ADMIN_TOKEN.
@@ -82,7 +84,7 @@ Each takes a bearer token, apart from `GET /healthz`. A list returns up to 100 `
 | Anyone | `GET /analyses`, `/analyses/:id` | Shows analyses, which can be filtered by `event`, `status`, and a `cause` in the tree or a support |
 | Anyone | `GET /analyses/:id/singles` | The faults that are sufficient alone, and whether each is addressed |
 | Anyone | `GET /analyses/:id/pairs` | Faults with their `partners`. Each pair is listed once, under the code that sorts first |
-| Anyone | `GET /analyses/:id/weak-points`, `…/weak-points/:fault` | The faults that alone bring about two or more inputs of an all-of branch, and which inputs those are |
+| Anyone | `GET /analyses/:id/weak-points`, `…/weak-points/:fault` | The faults that weaken two or more inputs of an all-of branch, and which inputs those are |
 | Anyone | `GET /analyses/:id/causes`, `…/edits`, `…/safeguards` | The logic that was analyzed, the edits since to that or to a support, and its safeguards |
 | Anyone | `GET /analyses/:id/safeguards/:safeguard_id/causes` | The safeguard's support |
 | Anyone | `GET /analyses/:id/safeguards/:safeguard_id/second-faults` | Each other basic `fault` that brings about `fails_with` when the guarded fault is present too. A defeated safeguard has none |
@@ -108,7 +110,8 @@ The proofs are about what's worked out from a tree, a support or a review once i
 - A tree that has all of its causes and no cycle is accepted, in whatever order they're read.
 - No cause is lost or made up, or has its kind or its inputs changed. A code is one cause, however many branches reach it.
 - Every single fault and pair that's found triggers the event, none is missed, and no pair contains a fault that is sufficient alone. Each pair is found once, under the code that sorts first.
-- A fault is found to be a weak point of an all-of branch exactly when it alone brings about two or more of that branch's inputs. Each such branch is found once, with just those inputs.
+- A fault is found to be a weak point of an all-of branch exactly when it weakens two or more of that branch's inputs. Each such branch is found once, with just those inputs. By the older builds' rule, the same holds of the inputs that it alone brings about.
+- A fault that brings about a backup within each of two inputs of an all-of branch is found to be its weak point, however many all-of branches those backups are grouped under.
 
 **Proved of a safeguard's support** (src/logic.stet and src/knockouts.stet):
 - Supports that have all of their causes and no cycle are accepted together, with no cause lost, made up or changed.
@@ -132,12 +135,13 @@ It isn't proved that a very deep tree or support fits on the stack. The deepest 
 
 **Only tested:**
 - Reading a tree from the database, storing the findings, and showing them. Generated trees are compared with a textbook model, both in memory and through the API, down to the counts and each weak point's backups.
+- That regrouping a tree's backups leaves it with the same weak points. Each all-of branch of a generated tree is grouped in every way.
 - Reading and keeping a support, storing each safeguard's verdict, and showing those and its second faults. The generated reviews below compare them with the textbook model.
 - That a correction keeps a safeguard's place, support and verdict, changes no other safeguard, and gives new words a new id. The generated reviews below compare that with the plain model.
 - Reading the facts that a signature is cleared on, and that the safeguards are still those when it's saved. Attaching, correcting, removing and copying are tried two at a time between a reading and a signature.
 - An analysis's status, an edit's `reopened` list, an analysis's `/edits`, and which safeguards are copied. Generated reviews are compared with a plain model. They have two teams, edits to faults and branches, handovers, safeguards with and without supports that are attached, corrected, removed and copied, and restarts. A copy is also tried after each kind of edit to a tree or a support.
 - That a token stops working once it's revoked or replaced, over generated histories of both, with repeated idempotency keys.
-- Opening a database from before corrections and supports, and before the rules on later signatures and on account 1's token.
+- Opening a database from before corrections and supports, and before the rules on later signatures and on account 1's token. That an analysis from before grouped backups is shown by its own rule, and a new one by the new.
 - Roles, teams, and refusing cycles, stale edits and blank text.
 - Races: of an edit with another edit, a handover, an analysis or a signature, of a signature with a new safeguard, a removal or a copy, of two signatures of one tree, and of copies with each other. An edit to a support also races a signature, new safeguards and a copy, and a removal races a safeguard with the same causes. A correction races a signature, another correction, a removal and a copy.
 - That saving an analysis conflicts with no other write.

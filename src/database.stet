@@ -376,5 +376,13 @@ pub Migrations is db.Schema {
           on safeguard (analysis_id, coalesce(first_id, id))
         """,
     ),
+    // An older build would work out a new analysis's backups by the old rule, so it must not start.
+    db.step(
+      "add_analysis_weak_point_rule",
+      """
+        alter table analysis add column weak_point_rule text not null default 'brings_about'
+          check (weak_point_rule in ('brings_about', 'weakens'))
+        """,
+    ).block_rollback(),
   ]
 }

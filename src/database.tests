@@ -267,3 +267,59 @@ test "a token that an older build issued for account 1 stops working, and no oth
     expect with_token("leak", "the old token of account 1").get("/accounts").status() == 401
   })
 }
+
+// An analysis of "drop", as the build before weak_point_rule stored it. It's signed, and has one
+// weak point, the pin. In the tree of "tilt", the supply was a weak point already, but with two
+// backups.
+const grouped_backups: Sql = `
+  do $$ begin
+    insert into team (name) values ('Arm');
+    insert into account (name, role, team_id) values ('Ann', 'engineer', 1), ('Rita', 'reviewer', null);
+    insert into cause select unnest('{coil,pad,pin,power,main,spare,group,drop,tilt}'::text[]), 1, 1;
+    insert into cause_revision values
+      ('coil', 1, 'Coil', 'fault', '{}', 2), ('pad', 1, 'Pad', 'fault', '{}', 2),
+      ('pin', 1, 'Pin', 'fault', '{}', 2), ('power', 1, 'Power', 'fault', '{}', 2),
+      ('main', 1, 'Main', 'any_of', '{pad,pin,power}', 2),
+      ('spare', 1, 'Spare', 'any_of', '{coil,pin,power}', 2),
+      ('group', 1, 'Group', 'all_of', '{pin,spare}', 2),
+      ('drop', 1, 'Drop', 'all_of', '{group,main}', 2),
+      ('tilt', 1, 'Tilt', 'all_of', '{group,main,power}', 2);
+    insert into tree values ('drop'), ('tilt');
+    insert into analysis (event, author_id, single_count, pair_count, weak_point_count)
+      values ('drop', 2, 1, 0, 1), ('tilt', 2, 0, 1, 2);
+    insert into finding select id, at - 1, code, 1, false, '{}', '{}'
+      from analysis, unnest(array['coil', 'pad', 'pin', 'power', 'spare', 'group', 'main', event])
+        with ordinality as causes (code, at)
+      where code not in ('pin', 'power');
+    insert into finding values
+      (1, 2, 'pin', 1, true, '{}', '{5,7}'), (1, 3, 'power', 1, false, '{}', '{}'),
+      (2, 2, 'pin', 1, false, '{3}', '{5,7}'), (2, 3, 'power', 1, false, '{}', '{7}');
+    insert into safeguard (analysis_id, fault, description, reviewer_id) values (1, 'pin', 'A clip', 3);
+    set constraints all immediate;
+    insert into signature values (1, 3, now(), 'Reviewed');
+  end $$
+  `
+
+fn backups(analysis: Str, fault: Str) -> Text {
+  admin().get("{analysis}/weak-points/{fault}").json_at("branches")
+}
+
+test "a stored analysis keeps its weak points and backups, and a new one has the grouped ones too" {
+  test_db.run(main.main, database.Migrations.steps[..41], inserts: [grouped_backups], () => {
+    pin =
+      `[{"branch":"drop","backups":["group","main"]},{"branch":"group","backups":["pin","spare"]}]`
+    stored = admin().get("/analyses/1")
+    expect stored.text_at("status") == "signed" and stored.int_at("weak_point_count") == 1
+    expect admin().get("/analyses/1/weak-points").json_at("items")
+      == `[{"fault":"pin","title":"Pin","is_single":true,"branches":["drop","group"]}]`
+    expect backups("/analyses/1", "pin") == pin
+    expect admin().get("/analyses/1/weak-points/power").status() == 404
+    expect backups("/analyses/2", "power") == `[{"branch":"tilt","backups":["main","power"]}]`
+
+    path = analyze(admin(), "drop")
+    expect admin().get(path).int_at("weak_point_count") == 2 and backups(path, "pin") == pin
+    expect backups(path, "power") == `[{"branch":"drop","backups":["group","main"]}]`
+    expect backups(analyze(admin(), "tilt"), "power")
+      == `[{"branch":"tilt","backups":["group","main","power"]}]`
+  })
+}

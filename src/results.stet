@@ -99,15 +99,17 @@ fn list_weak_points(_: SignedIn<Text>, edit tx: Tx, id: Int, paging: Paging) -> 
 data Defeat is Json { branch: Text, backups: List<Text> }
 data Defeats is Json { fault: Text, branches: List<Defeat> }
 
-// The backups that each fault takes out could be far more than the tree itself, so they aren't
-// stored. They're worked out again from the analysis's revisions.
+data Basis is Row { id: Int, event: Text, weak_point_rule: weak_points.Rule }
+
+// The backups that each fault weakens could be far more than the tree itself, so they aren't
+// stored. They're worked out again from the analysis's revisions, by the rule that it was made by.
 fn show_weak_point(_: SignedIn<Text>, edit tx: Tx, id: Int, fault: Code) -> Defeats {
-  analysis = analyses.get(edit tx, id)
+  analysis = error.found(tx.find<Basis>(access.analyses(), id))
   rows = results_of(edit tx, id)
   drawn = tx.all<Drawn>("select code, revision, kind, inputs from {rows} result")
   tree = running.logic_of(analysis.event, drawn)
   position = error.found(tree.causes.find_where(cause => cause.code == fault))
-  branches = weak_points.defeats_by(tree, position).map(defeat => Defeat {
+  branches = weak_points.defeats_by(tree, position, analysis.weak_point_rule).map(defeat => Defeat {
     branch: tree.causes[defeat.branch].code,
     backups: defeat.backups.map(at => copy tree.causes[at].code),
   })

@@ -66,13 +66,19 @@ fn combinations(client: scenarios.TestClient, path: Str) -> List<List<Text>> {
   found.sorted()
 }
 
-// By the model, a fault brings about a backup if it's one of that backup's cut sets.
+// By the model, a fault brings about a cause if it's one of that cause's cut sets.
+fn is_weakened(drawn: [Definition], code: Str, by: Str) -> Bool {
+  cause = drawn.first_where(each => each.code == code) else panic("it's drawn")
+  minimal_cut_sets(drawn, code).has([by])
+    or (cause.kind == :all_of and cause.inputs.any(input => is_weakened(drawn, input, by)))
+}
+
 fn expected_defeats(drawn: [Definition], event: Str, code: Str) -> List<Defeat> {
   in_tree = reached(drawn, event)
   var defeats = List<Defeat>()
   for branch in drawn.sorted_by(each => each.code[..]) {
     if not in_tree.has(branch.code) or branch.kind != :all_of { continue }
-    backups = branch.inputs.filter(input => minimal_cut_sets(drawn, input).has([code])).sorted()
+    backups = branch.inputs.filter(input => is_weakened(drawn, input, code)).sorted()
     if backups.size >= 2 { defeats.push(Defeat { branch: branch.code, backups }) }
   }
 
@@ -121,7 +127,7 @@ test "the server agrees with the textbook's minimal cut sets" (sketches: Sketche
 }
 
 // The codes of the branches sort against the order in which they depend on each other.
-test "a weak point names just the backups that it takes out, in each branch" {
+test "a weak point names just the backups that it weakens, in each branch" {
   with_server(() => expect_textbook_results([
     fault("power"),
     fault("bus"),

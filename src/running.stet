@@ -159,8 +159,9 @@ pub fn save(author: SignedIn<Text>, edit tx: Tx, outcome: Outcome) -> Int {
   weak_point_count = outcome.found.count(each => not each.defeated_branches.is_empty())
   id = row.required(tx.execute_one<Int>("""
     insert into {access.new_analyses(author)}
-      (event, author_id, single_count, pair_count, weak_point_count)
-    values ({outcome.event}, {access.account_id(author)}, {single_count}, {pair_count}, {weak_point_count})
+      (event, author_id, single_count, pair_count, weak_point_count, weak_point_rule)
+    values ({outcome.event}, {access.account_id(author)}, {single_count}, {pair_count},
+      {weak_point_count}, {weak_points.current_rule})
     returning id
     """))
 

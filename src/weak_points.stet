@@ -1,26 +1,72 @@
 // Finds backups that share a weak point. The inputs of an all-of branch back each other up, so a
-// fault that alone brings about two or more of them has taken away protection that was counted on.
+// fault that weakens two or more of them has taken away protection that was counted on.
+import sql { Row }
 import ./logic { Logic, occurs }
 
-// An all-of branch, and those of its inputs that one fault brings about.
+// What a fault has to do to a backup for that to count. An analysis keeps the rule that it was made
+// by, and older builds' analyses have the first.
+pub type Rule = brings_about | weakens
+pub Rule is Row
+
+pub const current_rule = Rule.weakens
+
+// An all-of branch, and those of its inputs that one fault counts against.
 pub data Defeat { branch: Int, backups: List<Int> }
 
-spec fn backups_lost(logic: Logic, branch: Int, fault: Int) -> [Int] {
-  if 0 <= branch < logic.causes.size and logic.causes[branch].kind == :all_of {
-    logic.causes[branch].inputs.filter(input => occurs(logic.causes, input, fault, fault))
+spec fn is_all_of(logic: Logic, at: Int) -> Bool {
+  0 <= at < logic.causes.size and logic.causes[at].kind == :all_of
+}
+
+// Whether the fault alone brings the cause about, or weakens an input of it if it's all-of.
+spec fn weakens(logic: Logic, at: Int, fault: Int) -> Bool {
+  decreases max(at, 0)
+
+  occurs(logic.causes, at, fault, fault)
+    or (is_all_of(logic, at)
+      and any input in logic.causes[at].inputs { 0 <= input < at and weakens(logic, input, fault) })
+}
+
+spec fn is_lost(logic: Logic, at: Int, fault: Int, rule: Rule) -> Bool {
+  match rule {
+    :brings_about => occurs(logic.causes, at, fault, fault)
+    :weakens => weakens(logic, at, fault)
+  }
+}
+
+spec fn backups_lost(logic: Logic, branch: Int, fault: Int, rule: Rule) -> [Int] {
+  if is_all_of(logic, branch) {
+    logic.causes[branch].inputs.filter(input => is_lost(logic, input, fault, rule))
   } else {
     []
   }
 }
 
+// Says for each position whether the fault weakens its cause.
+fn weakened_by(logic: Logic, fault: Int) -> List<Bool> {
+  claim result.size == logic.causes.size
+  claim every at in 0..result.size { result[at] == weakens(logic, at, fault) }
+
+  effects = logic.effects_of(fault)
+  var weakened = List<Bool>()
+  for at, cause in logic.causes {
+    is_weakened =
+      effects[at] or (cause.kind == :all_of and cause.inputs.any(input => weakened[input]))
+    weakened.push(is_weakened)
+  }
+
+  weakened
+}
+
 // Returns the branches for which `fault` is a shared weak point.
-pub fn defeats_by(logic: Logic, fault: Int) -> List<Defeat> {
+pub fn defeats_by(logic: Logic, fault: Int, rule: Rule) -> List<Defeat> {
   claim every defeat in result {
-    defeat.backups == backups_lost(logic, defeat.branch, fault) and defeat.backups.size >= 2
+    defeat.backups == backups_lost(logic, defeat.branch, fault, rule) and defeat.backups.size >= 2
   }
 
   claim every branch in 0..logic.causes.size {
-    if backups_lost(logic, branch, fault).size >= 2 { result.any(each => each.branch == branch) }
+    if backups_lost(logic, branch, fault, rule).size >= 2 {
+      result.any(each => each.branch == branch)
+    }
   }
 
   // No branch is listed twice.
@@ -30,22 +76,26 @@ pub fn defeats_by(logic: Logic, fault: Int) -> List<Defeat> {
 
   claim never panics
 
-  effects = logic.effects_of(fault)
+  lost = match rule {
+    :brings_about => logic.effects_of(fault)
+    :weakens => weakened_by(logic, fault)
+  }
+
   var defeats = List<Defeat>()
   for branch, cause in logic.causes {
     if cause.kind != :all_of { continue }
-    backups = cause.inputs.filter(input => effects[input])
+    backups = cause.inputs.filter(input => lost[input])
     if backups.size >= 2 { defeats.push(Defeat { branch, backups }) }
   }
 
   defeats
 }
 
-// Whether `branches` has just those in which the fault takes out two or more backups, each once.
+// Whether `branches` has just those in which the fault weakens two or more backups, each once.
 pub spec fn lists_defeats(logic: Logic, fault: Int, branches: [Int]) -> Bool {
-  (every branch in branches { backups_lost(logic, branch, fault).size >= 2 })
+  (every branch in branches { backups_lost(logic, branch, fault, :weakens).size >= 2 })
     and (every branch in 0..logic.causes.size {
-      if backups_lost(logic, branch, fault).size >= 2 { branches.has(branch) }
+      if backups_lost(logic, branch, fault, :weakens).size >= 2 { branches.has(branch) }
     })
     and (every i in 1..branches.size { branches[i - 1] < branches[i] })
 }
@@ -53,14 +103,10 @@ pub spec fn lists_defeats(logic: Logic, fault: Int, branches: [Int]) -> Bool {
 pub fn branches_defeated_by(logic: Logic, fault: Int) -> List<Int> {
   claim lists_defeats(logic, fault, result)
 
-  defeats_by(logic, fault).map(defeat => defeat.branch)
+  defeats_by(logic, fault, current_rule).map(defeat => defeat.branch)
 }
 
 // ## Grouping
-
-spec fn is_all_of(logic: Logic, at: Int) -> Bool {
-  0 <= at < logic.causes.size and logic.causes[at].kind == :all_of
-}
 
 // Whether `part` is the cause at `at`, or is beneath it with only all-of branches between.
 spec fn holds(logic: Logic, at: Int, part: Int) -> Bool {
@@ -81,5 +127,24 @@ pub proof fn grouping_hides_nothing(logic: Logic, fault: Int, branch: Int, one: 
     }
   }
 
-  claim defeats_by(logic, fault).any(defeat => defeat.branch == branch)
+  claim defeats_by(logic, fault, current_rule).any(defeat => defeat.branch == branch)
+
+  prove every input in logic.causes[branch].inputs {
+    if holds(logic, input, one) or holds(logic, input, other) { weakens(logic, input, fault) }
+  } by {
+    weakens_holder(logic, fault, input, one)
+    weakens_holder(logic, fault, input, other)
+  }
+}
+
+proof fn weakens_holder(logic: Logic, fault: Int, at: Int, part: Int) {
+  require occurs(logic.causes, part, fault, fault)
+  claim if holds(logic, at, part) { weakens(logic, at, fault) }
+  decreases max(at, 0)
+
+  prove every input in 0..at {
+    if holds(logic, input, part) { weakens(logic, input, fault) }
+  } by {
+    weakens_holder(logic, fault, input, part)
+  }
 }

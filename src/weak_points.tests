@@ -5,7 +5,7 @@ import ./logic { Definition }
 fn described(drawn: [Definition], code: Str) -> List<Text> {
   tree = logic.link(drawn) else panic("each cause follows its inputs")
   at = tree.causes.find_where(cause => cause.code == code) else panic("it's drawn")
-  defeats_by(tree, at).map(defeat => {
+  defeats_by(tree, at, current_rule).map(defeat => {
     backups = defeat.backups.map(backup => copy tree.causes[backup].code)
     "{tree.causes[defeat.branch].code}: {backups.join(" ")}"
   })
