@@ -1,7 +1,8 @@
+import json
 import keys
 import tasks
-import server/scenarios
-import ./drawings { all_of, any_of, brakes, fault }
+import server/scenarios { Reply, TestClient }
+import ./drawings { all_of, any_of, brake_parts, brakes, fault }
 import ./helpers {
   admin, analyze, draw, draw_tree, new_engineer, new_reviewer, put_cause, safeguard, sign_naming,
   test_keys, with_server,
@@ -69,6 +70,40 @@ test "safeguards are copied, except for a fault that was edited or has become a 
     expect rita.post(copies, source).int_at("copied") == 0
     copied = rita.get("{path}/safeguards")
     expect copied.text_at("items.0.fault") == "kept" and copied.int_at("items.0.copied_from") == 1
+  })
+}
+
+fn copy_from(reviewer: TestClient, into: Str, from: Int) -> Reply {
+  reviewer.post("{into}/safeguards/copies", json.object().put("from_analysis", from).finish())
+}
+
+test "a copy says which safeguards it left out, and why" {
+  with_server(() => {
+    (ann, rita) = (new_engineer("ann"), new_reviewer("rita"))
+    draw(ann, brake_parts())
+    draw_tree(ann, [all_of("drop", ["main", "pin", "spare"])])
+    a = analyze(rita, "drop")
+    expect ["power", "pad", "pin", "coil"].map(code => safeguard(rita, a, code).int_at("id"))
+      == [1, 2, 3, 4]
+    for code in ["power", "coil"] {
+      expect ann.put("/causes/{code}", `{"revision":1,"title":"New","kind":"fault"}`).status()
+        == 200
+    }
+
+    expect put_cause(ann, 1, any_of("main", ["pad", "pin", "power"])).status() == 200
+    expect put_cause(ann, 1, any_of("spare", ["pin", "power"])).status() == 200
+
+    g1 = `{"id":1,"fault":"power","reason":"fault_edited"}`
+    g3 = `{"id":3,"fault":"pin","reason":"now_single"}`
+    g4 = `{"id":4,"fault":"coil","reason":"left_tree"}`
+    b = analyze(rita, "drop")
+    first = copy_from(rita, b, 1)
+    expect first.int_at("copied") == 1 and first.json_at("left_out") == "[{g1},{g3},{g4}]"
+
+    expect safeguard(rita, b, "power").status() == 201
+    again = copy_from(rita, b, 1)
+    expect again.int_at("copied") == 0 and again.json_at("left_out") == "[{g3},{g4}]"
+    expect copy_from(rita, analyze(rita, "drop"), 2).body == `{"copied":2,"left_out":[]}`
   })
 }
 
