@@ -154,18 +154,30 @@ fn World.add(edit self, at: Int, new: Safeguard) {
 
 fn Remembered.bare_singles(self) -> List<Text> { @singles.filter(code => not @guards(code)) }
 
-fn still_applies(safeguard: Safeguard, source: Remembered, target: Remembered) -> Bool {
-  code = safeguard.fault
-  has_left = target.find(code) is none
-  was_edited = source.edits.any(each => each.code == code)
-  has_become_single = target.singles.has(code) and not source.singles.has(code)
-  is_there = target.safeguards.any(each => {
-    each.fault == code
+fn Remembered.has_twin(self, safeguard: Safeguard) -> Bool {
+  @safeguards.any(each => {
+    each.fault == safeguard.fault
       and each.description == safeguard.description
       and each.fails_with == safeguard.fails_with
   })
+}
 
-  not (has_left or was_edited or has_become_single or is_there)
+data LeftOut is Json { id: Int, fault: Text, reason: Text }
+
+// Returns none if the safeguard still applies.
+fn left_out(safeguard: Safeguard, source: Remembered, target: Remembered) -> LeftOut? {
+  code = safeguard.fault
+  reason = if target.find(code) is none {
+    "left_tree"
+  } else if source.edits.any(each => each.code == code) {
+    "fault_edited"
+  } else if target.singles.has(code) and not source.singles.has(code) {
+    "now_single"
+  } else {
+    return none
+  }
+
+  LeftOut { id: safeguard.id, fault: code, reason }
 }
 
 // ## Steps, each taken on both the server and the model
@@ -282,7 +294,16 @@ fn World.copy_over(edit self, at: Int, from: Int) {
   } else if from == at or source.event != target.event {
     expect reply.status() == 400
   } else {
-    copies = source.safeguards.filter(each => still_applies(each, source, target))
+    // Whatever the rules on copying are, no safeguard goes missing unannounced.
+    told = json.parse(reply.body).at("left_out").decode<List<LeftOut>>()
+    shown = Remembered { ..target, safeguards: @items<Safeguard>("{path_of(at)}/safeguards") }
+    for each in source.safeguards {
+      expect shown.has_twin(each) != told.any(item => item.id == each.id)
+    }
+
+    missing = source.safeguards.filter(each => not target.has_twin(each))
+    expect told == missing.filter_map(each => left_out(each, source, target))
+    copies = missing.filter(each => left_out(each, source, target) is none)
     expect reply.int_at("copied") == copies.size
     for each in copies {
       @add(at, Safeguard { ..each, reviewer_id: 5, copied_from: from + 1 })
@@ -502,14 +523,14 @@ const histories: List<List<Change>> = [
   [:redraw(:left, false, :b)],              // c leaves it, and b becomes a single.
 ]
 
-test "each kind of edit leaves the right safeguards to copy" {
+test "each kind of edit leaves the right safeguards to copy, and the rest are reported" {
   history = histories[each(0..histories.size)]
   present = each(Wording.all)
   with_server(() => {
     var world = new_world()
     world.act(:run(:left))
     for target in Fault.all { world.act(:attach(0, target, :usual)) }
-    world.act(:sign(0))
+    for action in [Action.correct(0, 0, :other), :sign(0)] { world.act(action) }
     for change in history { world.act(:revise(change)) }
 
     world.act(:run(:left))
