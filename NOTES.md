@@ -19,6 +19,7 @@ None.
 13. A correction never changes which faults are addressed, or which faults knock a safeguard out.
 14. A correction changes no other safeguard, not even its own copy or original in another analysis.
 15. Grouping some of an all-of branch's inputs under another all-of branch never hides a weak point.
+16. After a copy, each of the source's safeguards has been copied, was there already, or is in `left_out`.
 
 ## Other rules
 - A code is 1 to 64 lower-case letters, digits and hyphens, and never changes. Two codes are two causes, even if they describe the same part.
@@ -41,7 +42,8 @@ None.
 - A correction changes a safeguard's description, and records who made it and when. The safeguard keeps its place in the list and all else but its id. The old wording isn't kept, and a correction isn't an edit to a cause.
 - A corrected safeguard gets a new id, even if it goes back to earlier words, since rule 8 needs an id to stand for the words that were read. The old id is then like a removed one. So of two corrections to one id, the second gets 404, and repeating the idempotency key of a write that showed the old id gets 409.
 - A correction to exactly the same description changes nothing, not even the id. It's still refused if the analysis isn't open.
-- A new analysis starts with no safeguards. A copy leaves out those whose fault has been edited (even if that was undone), has left the tree or has become sufficient alone, and those that are there already, with the same fault, description and `fails_with`, or with none on both. The reviewer who copies one is recorded as its author.
+- A new analysis starts with no safeguards. A fault counts as edited for a copy even if the edit was undone. A safeguard is there already if one has the same fault, description and `fails_with`, or none on both. The reviewer who copies one is recorded as its author.
+- Leaving a safeguard out doesn't keep the analysis from being signed. A reply over 1 MiB, which takes more than 8,000 in `left_out`, isn't kept, so repeating its idempotency key gets 409.
 - Copies go at the end of the list, in the order of the list that they came from. Copying goes by the wording on both sides as it is now, so once either is corrected, copying again takes the safeguard again.
 - A copy keeps `fails_with`, takes its support as it is now, and is judged afresh. So it may be defeated where the original wasn't, or the reverse.
 - A signature has to fit in a request of 256 KiB, which has room for 3,000 ids of any size, or some 25,000 of six digits. A number that's too large for 64 bits isn't taken for an id, and gets 400.

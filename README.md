@@ -90,12 +90,14 @@ Each takes a bearer token, apart from `GET /healthz`. A list returns up to 100 `
 | Anyone | `GET /analyses/:id/safeguards/:safeguard_id/second-faults` | Each other basic `fault` that brings about `fails_with` when the guarded fault is present too. A defeated safeguard has none |
 | Reviewer | `POST /analyses/:id/safeguards`, `DELETE …/safeguards/:safeguard_id` | Attaches a safeguard to a `fault`, with a `description` and perhaps a `fails_with`, or removes one |
 | Reviewer | `PUT /analyses/:id/safeguards/:safeguard_id` | Corrects its `description`. The reply has the safeguard, with its new `id` |
-| Reviewer | `POST /analyses/:id/safeguards/copies` | Copies those that still apply `from_analysis`, another of the same tree |
+| Reviewer | `POST /analyses/:id/safeguards/copies` | Copies those that still apply `from_analysis`, another of the same tree. The reply has how many were `copied`, and which were `left_out` |
 | Reviewer | `POST /analyses/:id/signature` | Signs it, with a `statement` and the `safeguard_ids` that the signer read |
 
 `fails_with` is the code of a cause that means "this safeguard has failed". The safeguard keeps that cause and all that's beneath it, as they are when it's attached or copied. That's its *support*, which never changes. If its own fault, alone, brings about `fails_with`, it has `is_defeated: true`, and doesn't address that fault.
 
 A corrected safeguard keeps its place in the list, its fault, its support and its verdict, and takes the `reviewer_id` and `made_at` of the correction. **It gets a new `id`,** so that nobody signs over words that they haven't read, and the old id then gets 404. Sending exactly the same description changes nothing.
+
+A copy's `left_out` has each of the source's safeguards that wasn't copied and isn't there already, in the source's order. An item has that safeguard's `id` and `fault`, and the first `reason` that applies: `left_tree` if this analysis's tree doesn't have the fault's code, `fault_edited` if the two analyses have different revisions of it, or `now_single` if it's sufficient alone here and wasn't in the source.
 
 `safeguard_ids` has to name exactly the analysis's safeguards, including defeated ones and those on faults that aren't sufficient alone. Order and repeats don't matter, and leaving it out names none. A signature gets 409 `not_open` if the analysis isn't open, or else `unaddressed_faults` if a single fault has no safeguard or only defeated ones, or else `safeguards_differ` if the ids aren't those that are there when it's saved.
 
@@ -120,9 +122,10 @@ The proofs are about what's worked out from a tree, a support or a review once i
 
 It isn't proved that a very deep tree or support fits on the stack. The deepest that the limits allow are tested.
 
-**Proved of editing, saving and signing:**
+**Proved of editing, saving, copying and signing:**
 - If a branch is accepted, its inputs are exactly those that were given, with none twice. So one input can't pass for two backups (src/causes.stet).
 - An analysis has one *finding* for each cause that was read, and no others. That holds the revision that was read, whether the cause is a single fault, its pairs, and the branches of which it's a weak point. All the findings are sent to the database unchanged, under the new analysis's id (src/running.stet). The analysis's counts aren't part of this proof.
+- Each safeguard that a copy reads from its source is there already, is chosen to be copied, or is put in `left_out` (src/safeguards.stet). Which of those it is, and that the chosen ones are then stored, are only tested.
 - A signature is allowed exactly when the analysis is open, each single fault has a safeguard that isn't marked as defeated, and the signer named the ids of all its safeguards and no others (src/clearance.stet). Working out whether it's open is only tested, and so is the rule that an id stands for the words that the signer read.
 
 **Checked by the database at each commit** (src/database.stet), with a test that tries to break each rule:
@@ -139,7 +142,7 @@ It isn't proved that a very deep tree or support fits on the stack. The deepest 
 - Reading and keeping a support, storing each safeguard's verdict, and showing those and its second faults. The generated reviews below compare them with the textbook model.
 - That a correction keeps a safeguard's place, support and verdict, changes no other safeguard, and gives new words a new id. The generated reviews below compare that with the plain model.
 - Reading the facts that a signature is cleared on, and that the safeguards are still those when it's saved. Attaching, correcting, removing and copying are tried two at a time between a reading and a signature.
-- An analysis's status, an edit's `reopened` list, an analysis's `/edits`, and which safeguards are copied. Generated reviews are compared with a plain model. They have two teams, edits to faults and branches, handovers, safeguards with and without supports that are attached, corrected, removed and copied, and restarts. A copy is also tried after each kind of edit to a tree or a support.
+- An analysis's status, an edit's `reopened` list, an analysis's `/edits`, and which safeguards are copied or left out, and why. Generated reviews are compared with a plain model. They have two teams, edits to faults and branches, handovers, safeguards with and without supports that are attached, corrected, removed and copied, and restarts. A copy is also tried after each kind of edit to a tree or a support.
 - That a token stops working once it's revoked or replaced, over generated histories of both, with repeated idempotency keys.
 - Opening a database from before corrections and supports, and before the rules on later signatures and on account 1's token. That an analysis from before grouped backups is shown by its own rule, and a new one by the new.
 - Roles, teams, and refusing cycles, stale edits and blank text.

@@ -37,8 +37,8 @@ with concurrent.futures.ThreadPoolExecutor() as pool:
     while not copying.done():
         redraw(unrelated, "any_of", faults[:1])
         redraw(unrelated, "fault", [])
-assert copying.result() == {"copied": 3000}
-assert timed("copying again", lambda: reviewer.call("POST", f"{path}/safeguards/copies", source)) == {"copied": 0}
+assert copying.result() == {"copied": 3000, "left_out": []}
+assert timed("copying again", lambda: reviewer.call("POST", f"{path}/safeguards/copies", source)) == {"copied": 0, "left_out": []}
 
 copies = list(reviewer.items(f"{path}/safeguards"))
 assert [(each["fails_with"], each["is_defeated"]) for each in copies] == [(link, False) for link in links]

@@ -3,8 +3,9 @@
 
 They're copied in one request too, though they're on one fault and differ only in their last words.
 Some of the copies are then corrected to the longest description, and all keep their order.
+Once their fault is edited, a copy leaves them all out, and lists them in that order.
 """
-from served import analyze, analyze_again, draw, reviewer, timed
+from served import analyze, analyze_again, draw, redraw, reviewer, timed
 
 fault, monitor = draw("power"), draw("monitor")
 _, path = analyze(fault)
@@ -23,7 +24,7 @@ assert signed["status"] == "signed", signed
 _, path = analyze_again(fault)
 for count in (3000, 0):
     copied = timed("copying", lambda: reviewer.call("POST", f"{path}/safeguards/copies", {"from_analysis": 1}))
-    assert copied == {"copied": count}, copied
+    assert copied == {"copied": count, "left_out": []}, copied
 
 listed = list(reviewer.items(f"{path}/safeguards"))
 for at in range(2999, -1, -15):
@@ -35,3 +36,8 @@ assert timed("listing", lambda: list(reviewer.items(f"{path}/safeguards"))) == l
 _, path = analyze_again(fault)
 timed("copying corrections", lambda: reviewer.call("POST", f"{path}/safeguards/copies", {"from_analysis": 2}))
 assert [each["description"] for each in reviewer.items(f"{path}/safeguards")] == [each["description"] for each in listed]
+
+redraw(fault, "any_of", [monitor])
+_, path = analyze_again(fault)
+copied = timed("leaving all out", lambda: reviewer.call("POST", f"{path}/safeguards/copies", {"from_analysis": 2}))
+assert copied == {"copied": 0, "left_out": [{"id": each["id"], "fault": fault, "reason": "fault_edited"} for each in listed]}

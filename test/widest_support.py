@@ -34,7 +34,7 @@ assert copy_first(path, 422)["code"] == "tree_too_large"
 assert list(reviewer.items(f"{path}/safeguards")) == [in_the_way]
 assert [each["id"] for each in reviewer.call("GET", f"/analyses?cause={guard}")["items"]] == [1]
 reviewer.call("DELETE", f"{path}/safeguards/{in_the_way['id']}", status=204)
-assert timed("copying", lambda: copy_first(path)) == {"copied": 200}
+assert timed("copying", lambda: copy_first(path)) == {"copied": 200, "left_out": []}
 
 # Links count once too, however many supports have them.
 _, path = analyze_again(wide)
