@@ -1,8 +1,10 @@
 // An empty list is often good news, so a filter that names nothing has to be refused.
 import keys
 import server/scenarios { Reply, TestClient }
-import ./drawings { all_of, brake_parts }
-import ./helpers { analyze, draw, draw_tree, new_engineer, test_keys, with_server }
+import ./drawings { all_of, any_of, brake_parts, fault }
+import ./helpers {
+  analyze, draw, draw_tree, new_engineer, new_team, put_cause, test_keys, with_server,
+}
 
 with scenarios
 with Keys, keys.KeyChecks = test_keys()
@@ -45,6 +47,44 @@ test "a mistyped filter is refused, and a good one that matches nothing isn't" {
     ] {
       reply = ann.get(path)
       expect reply.status() == 200 and reply.json_at("items") == "[]"
+    }
+  })
+}
+
+// Each filter of each list, with the only values that mean something to it in the test below.
+const filters: List<(Text, Text, Text)> = [
+  ("/analyses", "cause", "coil drop group latch main pad pin power spare"),
+  ("/analyses", "event", "drop pin"),
+  ("/analyses", "status", "open outdated signed reopened superseded"),
+  ("/analyses/1/safeguards", "fault", "coil pad pin power"),
+  ("/analyses/2/safeguards", "fault", "latch main pin power"),
+  ("/causes", "team_id", "1 2"),
+  ("/causes", "kind", "fault all_of any_of"),
+]
+
+test "each filter takes what it can name, and refuses every other filter's values and their typos" {
+  with_server(() => {
+    ann = set_up()
+    expect new_team("idle") == 2 and ann.post("/trees", `{"event":"pin"}`).status() == 201
+    for edited in [fault("main"), any_of("coil", ["latch"])] {
+      expect put_cause(ann, 1, edited).status() == 200
+    }
+
+    expect analyze(ann, "drop") == "/analyses/2"
+    var values = Set<Text>.of(["0", "-1", "3", "POWER", "%00", "9".repeat(20)])
+    for (_, _, meaningful) in filters {
+      for value in meaningful.words() { values.extend([value, "{value}x"]) }
+    }
+
+    for (list, name, meaningful) in filters {
+      for value in values {
+        reply = ann.get("{list}?{name}={value}")
+        if meaningful.words().has(value) {
+          expect reply.status() == 200
+        } else {
+          expect refused_field(reply) == name
+        }
+      }
     }
   })
 }
