@@ -48,6 +48,7 @@ None.
 - A copy keeps `fails_with`, takes its support as it is now, and is judged afresh. So it may be defeated where the original wasn't, or the reverse.
 - A signature has to fit in a request of 256 KiB, which has room for 3,000 ids of any size, or some 25,000 of six digits. A number that's too large for 64 bits isn't taken for an id, and gets 400.
 - An analysis has one signature, which can't be withdrawn. To correct one, sign a new analysis of the tree.
+- A filter with an empty value filters nothing, and a query parameter that isn't a filter's name is ignored.
 - Everyone with an account reads everything. Engineers edit their own team's causes, and only reviewers attach safeguards and sign.
 - An account's role never changes, and an engineer is in exactly one team.
 - An admin can't edit or sign, but is trusted with every token, and so could issue a reviewer's and sign in that name.

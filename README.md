@@ -68,7 +68,7 @@ get $RITA /analyses/1/edits              # Ann's edits to crowbar and spare
 ```
 
 ## Routes
-Each takes a bearer token, apart from `GET /healthz`. A list returns up to 100 `items`, and if there are more, a `next` to pass as `?after=`. A write that repeats an `Idempotency-Key` header gets the first reply, unless it replaces or revokes a token, which is done each time, or that reply shows a safeguard that has since been removed or corrected, which gets 409. A refusal has an `error`, and may have a `code` or the `field` that's wrong.
+Each takes a bearer token, apart from `GET /healthz`. A list returns up to 100 `items`, and if there are more, a `next` to pass as `?after=`. A write that repeats an `Idempotency-Key` header gets the first reply, unless it replaces or revokes a token, which is done each time, or that reply shows a safeguard that has since been removed or corrected, which gets 409. A refusal has an `error`, and may have a `code` or the `field` that's wrong. A filter gets 400, with its name as the `field`, if it names a cause, an event or a team that doesn't exist, or a `fault` that isn't a basic fault of the analysis's tree.
 
 | Who | Route | What it does |
 |-|-|-|
@@ -85,7 +85,7 @@ Each takes a bearer token, apart from `GET /healthz`. A list returns up to 100 `
 | Anyone | `GET /analyses/:id/singles` | The faults that are sufficient alone, and whether each is addressed |
 | Anyone | `GET /analyses/:id/pairs` | Faults with their `partners`. Each pair is listed once, under the code that sorts first |
 | Anyone | `GET /analyses/:id/weak-points`, `…/weak-points/:fault` | The faults that weaken two or more inputs of an all-of branch, and which inputs those are |
-| Anyone | `GET /analyses/:id/causes`, `…/edits`, `…/safeguards` | The logic that was analyzed, the edits since to that or to a support, and its safeguards |
+| Anyone | `GET /analyses/:id/causes`, `…/edits`, `…/safeguards` | The logic that was analyzed, the edits since to that or to a support, and its safeguards, which can be filtered by `fault` |
 | Anyone | `GET /analyses/:id/safeguards/:safeguard_id/causes` | The safeguard's support |
 | Anyone | `GET /analyses/:id/safeguards/:safeguard_id/second-faults` | Each other basic `fault` that brings about `fails_with` when the guarded fault is present too. A defeated safeguard has none |
 | Reviewer | `POST /analyses/:id/safeguards`, `DELETE …/safeguards/:safeguard_id` | Attaches a safeguard to a `fault`, with a `description` and perhaps a `fails_with`, or removes one |
@@ -145,7 +145,7 @@ It isn't proved that a very deep tree or support fits on the stack. The deepest 
 - An analysis's status, an edit's `reopened` list, an analysis's `/edits`, and which safeguards are copied or left out, and why. Generated reviews are compared with a plain model. They have two teams, edits to faults and branches, handovers, safeguards with and without supports that are attached, corrected, removed and copied, and restarts. A copy is also tried after each kind of edit to a tree or a support.
 - That a token stops working once it's revoked or replaced, over generated histories of both, with repeated idempotency keys.
 - Opening a database from before corrections and supports, and before the rules on later signatures and on account 1's token. That an analysis from before grouped backups is shown by its own rule, and a new one by the new.
-- Roles, teams, and refusing cycles, stale edits and blank text.
+- Roles, teams, and refusing cycles, stale edits, blank text and filters that name nothing.
 - Races: of an edit with another edit, a handover, an analysis or a signature, of a signature with a new safeguard, a removal or a copy, of two signatures of one tree, and of copies with each other. An edit to a support also races a signature, new safeguards and a copy, and a removal races a safeguard with the same causes. A correction races a signature, another correction, a removal and a copy.
 - That saving an analysis conflicts with no other write.
 - The largest and the deepest trees, the limits on supports, copying and signing 3,000 safeguards, and correcting some of those, which the scripts in test/ run through the built program. The largest tree is also analyzed while causes are being added. slow/most_supports.py, which the gate doesn't run, copies and signs 3,000 safeguards whose supports all differ and are together at both limits.

@@ -12,13 +12,14 @@ import ./access { Analyses }
 import ./causes { Code, Revision }
 import ./clearance { Status }
 import ./running
+import ./trees
 
 pub fn add_routes(edit router: http.Router<Text>) {
   router.with(http.Options { time_limit: 2m, cpu: 10s }, group => {
     group.write("POST /trees/:event/analyses", add_analysis)
   })
 
-  router.read("GET /analyses", list_analyses)
+  router.query("GET /analyses", list_analyses)
   router.query("GET /analyses/:id", show_analysis)
   router.query("GET /analyses/:id/edits", list_edits)
 }
@@ -145,11 +146,25 @@ fn earlier_reply(edit tx: Tx, key: repeats.Key?) -> Analysis? {
 
 data Filter is http.Query { event: Code? = none, cause: Code? = none, status: Status? = none }
 
-fn list_analyses(_: SignedIn<Text>, filter: Filter, paging: owned.Wanted<100>) -> Page<Analysis> {
-  var rows = if filter.cause is some(code) { containing(code) } else { with_status() }
-  if filter.event is some(event) { rows = rows.where("event = {event}") }
+fn list_analyses(
+  _: SignedIn<Text>,
+  edit tx: Tx,
+  filter: Filter,
+  paging: owned.Wanted<100>,
+) -> Page<Analysis> {
+  var rows = with_status()
+  if filter.cause is some(code) {
+    _ = error.check_field("cause", causes.find(edit tx, code), "isn't a cause's code")
+    rows = containing(code)
+  }
+
+  if filter.event is some(event) {
+    _ = error.check_field("event", trees.find(edit tx, event), "isn't a declared event")
+    rows = rows.where("event = {event}")
+  }
+
   if filter.status is some(status) { rows = rows.where("status = {status}") }
-  db.page<Analysis>(rows, "id desc", paging.page())
+  tx.page<Analysis>(rows, "id desc", paging.page())
 }
 
 fn show_analysis(_: SignedIn<Text>, edit tx: Tx, id: Int) -> Analysis { get(edit tx, id) }

@@ -16,7 +16,7 @@ import ./logic { Kind }
 import ./words { Title }
 
 pub fn add_routes(edit router: http.Router<Text>) {
-  router.read("GET /causes", list_causes)
+  router.query("GET /causes", list_causes)
   router.change("POST /causes", add_cause)
   router.read("GET /causes/:code", show_cause)
   router.change("PUT /causes/:code", edit_cause)
@@ -73,11 +73,20 @@ pub fn reached_from(tops: [Text]) -> sql.Rows<Reached> {
 
 data Filter is http.Query { team_id: Int? = none, kind: Kind? = none }
 
-fn list_causes(_: SignedIn<Text>, filter: Filter, paging: owned.Wanted<100>) -> Page<Cause> {
+fn list_causes(
+  _: SignedIn<Text>,
+  edit tx: Tx,
+  filter: Filter,
+  paging: owned.Wanted<100>,
+) -> Page<Cause> {
   var rows = current()
-  if filter.team_id is some(team_id) { rows = rows.where("team_id = {team_id}") }
+  if filter.team_id is some(team_id) {
+    accounts.check_team(edit tx, team_id)
+    rows = rows.where("team_id = {team_id}")
+  }
+
   if filter.kind is some(kind) { rows = rows.where("kind = {kind}") }
-  db.page<Cause>(rows, "code", paging.page())
+  tx.page<Cause>(rows, "code", paging.page())
 }
 
 fn show_cause(_: SignedIn<Text>, code: Code) -> Cause {

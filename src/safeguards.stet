@@ -49,6 +49,15 @@ fn listed_in(analysis_id: Int) -> sql.Rows<Placed> {
     """
 }
 
+// Fails with 400 unless `code` is a basic fault of the analysis's tree.
+fn check_fault(edit tx: Tx, id: Int, code: Code) {
+  found = tx.one<Text>("""
+    select code from {access.findings()} join {access.revisions()} using (code, revision)
+    where analysis_id = {id} and code = {code} and kind = 'fault'
+    """)
+  _ = error.check_field("fault", found, "isn't a fault of this analysis")
+}
+
 data Filter is http.Query { fault: Code? = none }
 
 fn list_safeguards(
@@ -60,7 +69,11 @@ fn list_safeguards(
 ) -> Page<Safeguard> {
   analyses.check_exists(edit tx, id)
   var rows = listed_in(id)
-  if filter.fault is some(fault) { rows = rows.where("fault = {fault}") }
+  if filter.fault is some(fault) {
+    check_fault(edit tx, id, fault)
+    rows = rows.where("fault = {fault}")
+  }
+
   page = tx.page<Placed>(rows, "place", paging.page())
   Page { items: page.items.map(each => copy each.safeguard), next: page.next }
 }
@@ -98,23 +111,19 @@ data NewSafeguard is Json { fault: Code, description: Prose, fails_with: Code? =
 
 fn attach(reviewer: Reviewer, edit tx: Tx, id: Int, new: NewSafeguard) -> Created<Safeguard> {
   _ = analyses.get_open(edit tx, id)
-  found = tx.one<Text>("""
-    select code from {access.findings()} join {access.revisions()} using (code, revision)
-    where analysis_id = {id} and code = {new.fault} and kind = 'fault'
-    """)
-  fault = error.check_field("fault", found, "isn't a fault of this analysis")
+  check_fault(edit tx, id, new.fault)
 
   var is_defeated = false
   if new.fails_with is some(fails_with) {
     _ = error.check_field("fails_with", causes.find(edit tx, fails_with), "isn't a cause's code")
-    guard = Guard { fault, fails_with }
+    guard = Guard { fault: new.fault, fails_with }
     is_defeated = supports.keep(reviewer, edit tx, id, [guard]).has(guard)
   }
 
   Created(row.required(tx.execute_one<Safeguard>("""
     insert into {access.safeguards_for_reviewer(reviewer)}
       (analysis_id, fault, description, fails_with, is_defeated, reviewer_id)
-    values ({id}, {fault}, {new.description}, {new.fails_with}, {is_defeated}, {reviewer.id})
+    values ({id}, {new.fault}, {new.description}, {new.fails_with}, {is_defeated}, {reviewer.id})
     returning *
     """)))
 }

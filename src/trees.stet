@@ -42,9 +42,14 @@ fn add_tree(engineer: Engineer, edit tx: Tx, new: NewTree) -> Created<Tree> {
   Created(Tree { event: top.code, title: top.title, team_id: top.team_id })
 }
 
+// Returns the event's code, if it has been declared one.
+pub fn find(edit tx: Tx, event: Code) -> Text? {
+  tx.one<Text>("select event from {access.trees()} where event = {event}")
+}
+
 // The tree's causes as they are now. Fails with 404 if the event has no tree.
 pub fn causes_of(edit tx: Tx, event: Code) -> sql.Rows<Cause> {
-  _ = error.found(tx.one<Text>("select event from {access.trees()} where event = {event}"))
+  _ = error.found(find(edit tx, event))
   """
     select cause.*
     from {causes.reached_from([event])} reached join {causes.current()} cause using (code)
