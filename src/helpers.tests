@@ -131,11 +131,20 @@ pub fn race(first: concurrent fn() -> Reply, second: concurrent fn() -> Reply) -
 // A write by account 2 or 3 stops at its first row, which names them, until `meanwhile` is done.
 // Returns how many times it was tried.
 pub fn count_tries(held_up: concurrent fn(), meanwhile: fn()) -> Int {
+  hold_up(count_rows, "select from account where id in (2, 3) for update", held_up, meanwhile)
+}
+
+// The same, for any reviewer's write. It stops sooner, when it has read but has written nothing.
+pub fn count_review_tries(held_up: concurrent fn(), meanwhile: fn()) -> Int {
+  hold_up(count_reviews, "lock table support, safeguard, signature in share mode", held_up, meanwhile)
+}
+
+fn hold_up(counter: Sql, lock: Sql, held_up: concurrent fn(), meanwhile: fn()) -> Int {
   with db.Pool = db.new_pool(), db.Db = test_db.of_scene() {
-    db.transaction(tx => tx.execute(db.unchecked(count_rows)))
+    db.transaction(tx => tx.execute(db.unchecked(counter)))
     _ = tasks.all(
       () => db.transaction_no_retry(tx => {
-        _ = tx.execute_and_count(db.unchecked("select from account where id in (2, 3) for update"))
+        _ = tx.execute_and_count(db.unchecked(lock))
         _ = tasks.sleep(1s)
         meanwhile()
       }),
@@ -164,5 +173,18 @@ const count_rows: Sql = """
       for each row when (new.reviewer_id in (2, 3)) execute function count_try();
     create trigger count_try before insert on signature
       for each row when (new.signer_id in (2, 3)) execute function count_try();
+  end $$
+  """
+
+const count_reviews: Sql = """
+  do $$ begin
+    create sequence tries;
+    create function count_try() returns trigger language plpgsql as
+      'begin perform nextval(''tries''), set_config(''test.counted'', ''yes'', true); return null; end';
+    create trigger count_try before insert or delete on support
+      when (current_setting('test.counted', true) is distinct from 'yes') execute function count_try();
+    create trigger count_try before insert or delete on safeguard
+      when (current_setting('test.counted', true) is distinct from 'yes') execute function count_try();
+    create trigger count_try before insert on signature execute function count_try();
   end $$
   """
