@@ -20,6 +20,7 @@ None.
 14. A correction changes no other safeguard, not even its own copy or original in another analysis.
 15. Grouping some of an all-of branch's inputs under another all-of branch never hides a weak point.
 16. After a copy, each of the source's safeguards has been copied, was there already, or is in `left_out`.
+17. Writes to unrelated causes can't make a copy fail.
 
 ## Other rules
 - A code is 1 to 64 lower-case letters, digits and hyphens, and never changes. Two codes are two causes, even if they describe the same part.
@@ -30,6 +31,8 @@ None.
 - Causes, trees, analyses, teams and accounts are never deleted.
 - An edit isn't refused for making some tree too large, even another team's. Analyzing that tree is, with 422, and no partial result is saved. The same goes for a support that has grown too large to attach or copy.
 - Other writes can't keep a tree from being analyzed, and an analysis doesn't hold them up. If the tree is edited meanwhile, the analysis has the new logic or is outdated.
+- Writes to causes outside an analysis's tree and supports don't make its safeguards or its signature fail either, and a copy doesn't hold them up. If a support is edited while it's being attached or copied, the safeguard has the new one, or the analysis is outdated.
+- Edits and handovers take turns. So while an edit waits for a signature on its cause to be saved, the others wait too.
 - Running an analysis has its own idempotency keys. Replacing or revoking a token ignores them. Among the other writes, a key can only be used for one request.
 - A safeguard belongs to one basic fault in one analysis. Pairs and weak points may have safeguards on their faults, but don't need them for a signature.
 - One safeguard that isn't defeated addresses a fault. Whether it's good enough is the signer's judgment, and its author may sign.

@@ -19,7 +19,7 @@ It listens on 127.0.0.1:8080, unless you set HOST or PORT. Set HOSTS to the name
 
 Only ADMIN_TOKEN signs in as account 1, the first admin. To revoke it, change the setting and restart every copy.
 
-To upgrade from a build that doesn't find the weak points of grouped backups, stop all of its copies first, since they'd hide those. Such a build won't start on the database afterwards. Its analyses keep their status, and show the same weak points and backups as before, which count only the inputs that a fault alone brings about. **Analyze each tree again to see the new ones.**
+To upgrade from a build that doesn't find the weak points of grouped backups, stop all of its copies first, since they'd hide those, and their edits wouldn't take turns with this build's. Such a build won't start on the database afterwards. Its analyses keep their status, and show the same weak points and backups as before, which count only the inputs that a fault alone brings about. **Analyze each tree again to see the new ones.**
 
 ## An example
 Two brakes hold an arm, and both take their power from one supply. Run this on an empty database, in a shell that has the same ADMIN_TOKEN.
@@ -103,7 +103,7 @@ A copy's `left_out` has each of the source's safeguards that wasn't copied and i
 
 An analysis is `open` until it's `signed`. An edit to any cause in its tree, or in the support of one of its safeguards, makes an open one `outdated`, and a signed one `reopened`. Either way, run a new analysis and sign that. Once an analysis is signed, the earlier ones of its tree, which are those with lower ids, are `superseded` if they were signed, and `outdated` if they weren't. Only an open analysis can be signed or have its safeguards changed, but any can be copied from.
 
-A tree can be analyzed if it has at most 3,000 causes and 20,000 links. The largest, with over four million pairs, takes about 5 seconds and 120 MB. The supports of one analysis may together have as many again, and attaching or copying beyond that gets 422 `tree_too_large`. At both limits, copying 3,000 safeguards takes about a second.
+A tree can be analyzed if it has at most 3,000 causes and 20,000 links. The largest, with over four million pairs, takes about 5 seconds and 120 MB. The supports of one analysis may together have as many again, and attaching or copying beyond that gets 422 `tree_too_large`. At both limits, copying 3,000 safeguards takes a second or two, however often other causes are added or edited meanwhile.
 
 ## What's proved, and what isn't
 The proofs are about what's worked out from a tree, a support or a review once it has been read. Handing the proved code the right values from a request and the database, storing its answers and showing them are only tested. So is the rule that a stored tree has all of its causes and no cycle.
@@ -147,5 +147,5 @@ It isn't proved that a very deep tree or support fits on the stack. The deepest 
 - Opening a database from before corrections and supports, and before the rules on later signatures and on account 1's token. That an analysis from before grouped backups is shown by its own rule, and a new one by the new.
 - Roles, teams, and refusing cycles, stale edits, blank text and filters that name nothing.
 - Races: of an edit with another edit, a handover, an analysis or a signature, of a signature with a new safeguard, a removal or a copy, of two signatures of one tree, and of copies with each other. An edit to a support also races a signature, new safeguards and a copy, and a removal races a safeguard with the same causes. A correction races a signature, another correction, a removal and a copy.
-- That saving an analysis conflicts with no other write.
-- The largest and the deepest trees, the limits on supports, copying and signing 3,000 safeguards, and correcting some of those, which the scripts in test/ run through the built program. The largest tree is also analyzed while causes are being added. slow/most_supports.py, which the gate doesn't run, copies and signs 3,000 safeguards whose supports all differ and are together at both limits.
+- That saving an analysis conflicts with no other write, and that no write of a reviewer's conflicts with adding, editing or handing over an unrelated cause.
+- The largest and the deepest trees, the limits on supports, copying and signing 3,000 safeguards, and correcting some of those, which the scripts in test/ run through the built program. The largest tree is also analyzed while causes are being added. slow/most_supports.py, which the gate doesn't run, copies and signs 3,000 safeguards whose supports all differ and are together at both limits. Nor does it run slow/busy_catalog.py, which copies 2,999 safeguards again and again while other causes are added and edited.

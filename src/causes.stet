@@ -12,16 +12,17 @@ import server/verbs { Verbs }
 import ./access { Causes, Engineer }
 import ./accounts
 import ./analyses
+import ./catalog
 import ./logic { Kind }
 import ./words { Title }
 
 pub fn add_routes(edit router: http.Router<Text>) {
   router.query("GET /causes", list_causes)
-  router.change("POST /causes", add_cause)
+  catalog.change(edit router, "POST /causes", add_cause, :at_once)
   router.read("GET /causes/:code", show_cause)
-  router.change("PUT /causes/:code", edit_cause)
+  catalog.change(edit router, "PUT /causes/:code", edit_cause)
   router.query("GET /causes/:code/revisions", list_revisions)
-  router.change("PUT /causes/:code/team", hand_over)
+  catalog.change(edit router, "PUT /causes/:code/team", hand_over)
 }
 
 // There are no capitals or other separators, so that one cause isn't entered in two spellings.
@@ -172,18 +173,20 @@ fn edit_cause(engineer: Engineer, edit tx: Tx, code: Code, new: Edit) -> Edited 
     return Edited { cause, reopened: [] }
   }
 
-  // Transactions are serializable, so two edits can't each close half of a cycle.
+  // Edits take turns, so two can't each close half of a cycle.
   if tx.one<Text>("select code from {reached_from(content.inputs)} below where code = {code}")
       is not none {
     fail error.conflict("the cause would be one of its own causes", code: "cycle")
   }
 
-  reopened = analyses.signed_over(edit tx, code)
   revision = cause.revision + 1
   add_revision(edit tx, engineer, code, revision, content)
-  tx.must_change(
-    "update {access.own_causes(engineer)} set revision = {revision} where code = {code}"
-  )
+
+  // A signature locks its causes too. So it's either saved by now, or will see this edit.
+  own = access.own_causes(engineer)
+  _ = tx.one<Text>("select code from {own} where code = {code} for no key update")
+  reopened = analyses.signed_over(edit tx, code)
+  tx.must_change("update {own} set revision = {revision} where code = {code}")
   Edited { cause: row.required(find(edit tx, code)), reopened }
 }
 

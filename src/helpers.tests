@@ -136,7 +136,12 @@ pub fn count_tries(held_up: concurrent fn(), meanwhile: fn()) -> Int {
 
 // The same, for any reviewer's write. It stops sooner, when it has read but has written nothing.
 pub fn count_review_tries(held_up: concurrent fn(), meanwhile: fn()) -> Int {
-  hold_up(count_reviews, "lock table support, safeguard, signature in share mode", held_up, meanwhile)
+  hold_up(
+    count_reviews,
+    "lock table support, safeguard, signature in share mode",
+    held_up,
+    meanwhile,
+  )
 }
 
 fn hold_up(counter: Sql, lock: Sql, held_up: concurrent fn(), meanwhile: fn()) -> Int {

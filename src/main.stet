@@ -45,7 +45,8 @@ pub fn main() {
   http_config.validate(host)
 
   // Transactions behave as if they ran one at a time, across all copies of the server. So what a
-  // handler has checked is still true when it commits. Only saving an analysis opts out.
+  // handler has checked is still true when it commits. Only saving an analysis and writing the
+  // catalog opt out.
   var opened = db.open_from_settings(db.all_serializable())
   opened.migrate<database.Migrations>()
 

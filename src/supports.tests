@@ -6,8 +6,9 @@ import server/scenarios { Reply, TestClient }
 import server/test_db
 import ./drawings { all_of, any_of, fault }
 import ./helpers {
-  analyze, conflict, count_tries, draw, draw_tree, new_engineer, new_reviewer, post_signature,
-  put_cause, race, safeguard, safeguard_ids, safeguard_with, sign_naming, test_keys, with_server,
+  analyze, conflict, count_review_tries, count_tries, draw, draw_tree, new_engineer, new_reviewer,
+  post_signature, put_cause, race, safeguard, safeguard_ids, safeguard_with, sign_naming, test_keys,
+  with_server,
 }
 
 with scenarios
@@ -318,6 +319,21 @@ test "if an edit races a copy, that has the new support or is outdated" {
     expect copied.int_at("copied") == 1 and edited.status() == 200
     verdict = second.column("{second.path}/safeguards", "is_defeated")[0]
     expect (verdict, second.status()) is ("true", "open") | ("false", "outdated")
+  })
+}
+
+test "a copy whose support is edited while it's being saved has the old one, and is outdated" {
+  with_server(() => {
+    first = new_robot()
+    expect first.attach("mains", "supply").status() == 201
+    second = first.rerun()
+    _ = count_review_tries(
+      () => expect second.copy_first().int_at("copied") == 1,
+      () => expect first.rewire().status() == 200,
+    )
+    list = "{second.path}/safeguards"
+    expect second.column(list, "is_defeated") == ["false"] and second.status() == "outdated"
+    expect second.column("{list}/2/causes", "kind") == ["fault", "fault", "all_of"]
   })
 }
 
