@@ -124,3 +124,27 @@ test "every field takes words in any script, even beside characters that can't b
     }
   })
 }
+
+test "a NUL character is refused with its field's name, and nothing is saved" {
+  with_server(() => {
+    (ann, rita) = (new_engineer("ann"), new_reviewer("rita"))
+    draw_tree(ann, [fault("fire")])
+    path = analyze(rita, "fire")
+    expect safeguard(rita, path, "fire").int_at("id") == 1
+    lists: List<Text> = ["/teams", "/accounts", "/causes", "/analyses", "{path}/safeguards"]
+    before = lists.map(list => ann.get(list).body)
+    for (field, reply) in [
+      ("name", admin().post("/teams", `{"name":"a\u0000b"}`)),
+      ("name", admin().post("/accounts", `{"name":"a\u0000b","role":"reviewer"}`)),
+      ("title", ann.post("/causes", `{"code":"new","title":"a\u0000b","kind":"fault"}`)),
+      ("title", ann.put("/causes/fire", `{"revision":1,"title":"a\u0000b","kind":"fault"}`)),
+      ("description", rita.post("{path}/safeguards", `{"fault":"fire","description":"a\u0000b"}`)),
+      ("description", rita.put("{path}/safeguards/1", `{"description":"a\u0000b"}`)),
+      ("statement", rita.post("{path}/signature", `{"statement":"a\u0000b","safeguard_ids":[1]}`)),
+    ] {
+      expect reply.status() == 400 and reply.text_at("field") == field
+    }
+
+    expect lists.map(list => ann.get(list).body) == before
+  })
+}
