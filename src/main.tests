@@ -4,7 +4,7 @@ import keys
 import unicode
 import server/access_test { Customer }
 import server/request_search
-import server/scenarios { TestClient }
+import server/scenarios { Reply, TestClient }
 import ./drawings { all_of, any_of, fault }
 import ./helpers {
   admin, analyze, analyze_and_sign, correct, draw, draw_tree, new_engineer, new_reviewer, put_cause,
@@ -66,8 +66,8 @@ fn invisible_chars() -> List<Text> {
   codes.map(code => "{Char.of(u32(code)) else panic("none is a surrogate")}")
 }
 
-// Sends `text` to each field that takes a person's words. Returns the replies' statuses.
-fn write_everywhere(ann: TestClient, rita: TestClient, text: Str) -> List<Int> {
+// Sends `text` to each field that takes a person's words. Returns the replies.
+fn write_everywhere(ann: TestClient, rita: TestClient, text: Str) -> List<Reply> {
   code = "fault-{ann.get("/causes").int_at("items.size")}"
   path = analyze(rita, "fire")
   revision = ann.get("/causes/fire").int_at("revision")
@@ -90,8 +90,12 @@ fn write_everywhere(ann: TestClient, rita: TestClient, text: Str) -> List<Int> {
       "/causes/fire",
       json.object().put("title", text).put("kind", "fault").put("revision", revision).finish(),
     ),
-  ].map(reply => reply.status())
+  ]
 }
+
+const word_fields: List<Text> = ["name", "name", "description", "statement", "title", "title"]
+
+fn statuses(replies: [Reply]) -> List<Int> { replies.map(reply => reply.status()) }
 
 test "no field takes text that can't be seen" {
   set_time_limit(120s)
@@ -99,7 +103,8 @@ test "no field takes text that can't be seen" {
     (ann, rita) = (new_engineer("ann"), new_reviewer("rita"))
     draw_tree(ann, [fault("fire")])
     for char in invisible_chars() {
-      expect write_everywhere(ann, rita, "{char} {char}") == [400, 400, 400, 400, 400, 400]
+      expect statuses(write_everywhere(ann, rita, "{char} {char}"))
+        == [400, 400, 400, 400, 400, 400]
     }
   })
 }
@@ -120,7 +125,24 @@ test "every field takes words in any script, even beside characters that can't b
       "⚠\u{fe0f}",
       "\n\u{200b}a",
     ] {
-      expect write_everywhere(ann, rita, text) == [201, 201, 201, 201, 201, 200]
+      expect statuses(write_everywhere(ann, rita, text)) == [201, 201, 201, 201, 201, 200]
+    }
+  })
+}
+
+test "whatever is between its letters, a text is saved or is refused with its field's name" {
+  set_time_limit(120s)
+  with_server(() => {
+    (ann, rita) = (new_engineer("ann"), new_reviewer("rita"))
+    draw_tree(ann, [fault("fire")])
+    others: List<Text> = ["'", "\"", "\\", "%", "\u{ffff}", "\u{10ffff}", "d".repeat(4000)]
+    for odd in Set.of(invisible_chars() + others) {
+      for at, reply in write_everywhere(ann, rita, "a{odd}b") {
+        is_saved = reply.status() is 200 | 201
+        if not is_saved {
+          expect reply.status() == 400 and reply.text_at("field") == word_fields[at]
+        }
+      }
     }
   })
 }
