@@ -56,4 +56,4 @@ None.
 - An account's role never changes, and an engineer is in exactly one team.
 - An admin can't edit or sign, but is trusted with every token, and so could issue a reviewer's and sign in that name.
 - A request that had already signed in when its token was revoked may still finish. So after a leak, look at what that account last did.
-- A name has up to 100 characters, a title 500, and a safeguard or a statement 4,000. Each needs a character that can be seen, so spaces, control characters and zero-width ones aren't enough.
+- A name has up to 100 characters, a title 500, and a safeguard or a statement 4,000. Each needs a character that can be seen, so spaces, control characters and zero-width ones aren't enough. None can have a NUL character.

@@ -145,7 +145,7 @@ It isn't proved that a very deep tree or support fits on the stack. The deepest 
 - An analysis's status, an edit's `reopened` list, an analysis's `/edits`, and which safeguards are copied or left out, and why. Generated reviews are compared with a plain model. They have two teams, edits to faults and branches, handovers, safeguards with and without supports that are attached, corrected, removed and copied, and restarts. A copy is also tried after each kind of edit to a tree or a support.
 - That a token stops working once it's revoked or replaced, over generated histories of both, with repeated idempotency keys.
 - Opening a database from before corrections and supports, and before the rules on later signatures and on account 1's token. That an analysis from before grouped backups is shown by its own rule, and a new one by the new.
-- Roles, teams, and refusing cycles, stale edits, blank text and filters that name nothing.
+- Roles, teams, and refusing cycles, stale edits, blank text, NUL characters and filters that name nothing.
 - Races: of an edit with another edit, a handover, an analysis or a signature, of a signature with a new safeguard, a removal or a copy, of two signatures of one tree, and of copies with each other. An edit to a support also races a signature, new safeguards and a copy, and a removal races a safeguard with the same causes. A correction races a signature, another correction, a removal and a copy.
 - That saving an analysis conflicts with no other write, and that no write of a reviewer's conflicts with adding, editing or handing over an unrelated cause.
 - The largest and the deepest trees, the limits on supports, copying and signing 3,000 safeguards, and correcting some of those, which the scripts in test/ run through the built program. The largest tree is also analyzed while causes are being added. slow/most_supports.py, which the gate doesn't run, copies and signs 3,000 safeguards whose supports all differ and are together at both limits. Nor does it run slow/busy_catalog.py, which copies 2,999 safeguards again and again while other causes are added and edited.

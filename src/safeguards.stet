@@ -128,10 +128,7 @@ fn attach(reviewer: Reviewer, edit tx: Tx, id: Int, new: NewSafeguard) -> Create
     """)))
 }
 
-// The database refuses a NUL too, but can't say which field had it.
-type Wording = Prose where not it.bytes.has(0), "can't have a NUL character"
-
-data Correction is Json { description: Wording }
+data Correction is Json { description: Prose }
 
 // A signer names what they read by its id, so new words get a new row, with a new id. That takes
 // the old one's place, and shares its support.
