@@ -148,4 +148,4 @@ It isn't proved that a very deep tree or support fits on the stack. The deepest 
 - Roles, teams, and refusing cycles, stale edits, blank text, NUL characters and filters that name nothing.
 - Races: of an edit with another edit, a handover, an analysis or a signature, of a signature with a new safeguard, a removal or a copy, of two signatures of one tree, and of copies with each other. An edit to a support also races a signature, new safeguards and a copy, and a removal races a safeguard with the same causes. A correction races a signature, another correction, a removal and a copy.
 - That saving an analysis conflicts with no other write, and that no write of a reviewer's conflicts with adding, editing or handing over an unrelated cause.
-- The largest and the deepest trees, the limits on supports, copying and signing 3,000 safeguards, and correcting some of those, which the scripts in test/ run through the built program. The largest tree is also analyzed while causes are being added. slow/most_supports.py, which the gate doesn't run, copies and signs 3,000 safeguards whose supports all differ and are together at both limits. Nor does it run slow/busy_catalog.py, which copies 2,999 safeguards again and again while other causes are added and edited.
+- The largest and the deepest trees, the deepest groups of backups, the limits on supports, copying and signing 3,000 safeguards, and correcting some of those and leaving them all out, which the scripts in test/ run through the built program. The largest tree is also analyzed while causes are being added. slow/most_supports.py, which the gate doesn't run, copies and signs 3,000 safeguards whose supports all differ and are together at both limits. Nor does it run slow/busy_catalog.py, which copies 2,999 safeguards again and again while other causes are added and edited.
