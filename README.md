@@ -6,6 +6,8 @@ An HTTP service that expands fault trees into every single fault and pair of fau
 
 **A safeguard without `fails_with` isn't checked.** It's only words, so it addresses its fault even if that fault would knock it out, and no edit to what it depends on reopens anything.
 
+**A correction keeps its verdict,** even if its words now describe another safeguard. It's still judged by its old `fails_with`, so to change what a safeguard is, remove it and attach a new one.
+
 **Weak points aren't followed through an any-of branch that still holds.** A fault *weakens* a cause if it alone brings that cause about, or if the cause is an all-of branch with an input that it weakens. It's a weak point of an all-of branch if it weakens two or more of that branch's own inputs, which are its `backups`. Nothing else weakens an any-of branch. So if a backup is any of a latch and an all-of group, a fault that takes out only part of that group doesn't count against it.
 
 ## Running it

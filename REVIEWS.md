@@ -13,6 +13,8 @@ All of it ran against a real server and Postgres. The gate wasn't run.
 - Signing and copying 25,000 safeguards, pages of 100 branches with 2,999 inputs each, 800 analyses of a tree of 2,999 causes, and a large tree in a database whose statistics were of small ones. In the last, copying took 2 seconds, and reading all 30 pages of the tree took 6.
 
 ### For the owner to decide
+*The owner has since settled all five as the program behaved then. README.md now warns of the second.*
+
 These follow README.md, NOTES.md or the ticket, so they aren't bugs, but each could hurt a user. In the first two, `clock` is a single fault, and `monitor` is any of `clock`.
 1. **Leaving out `fails_with` gets round a defeat.** "The monitor catches it" on `clock`, with `fails_with: "monitor"`, is defeated, and signing gets 409. Attach the same words again with no `fails_with`, and signing gets 201, with the defeated twin still in the list. Should a safeguard on a single fault need a `fails_with`?
 2. **A correction can describe another safeguard, and keep the old verdict.** Attach "A crowbar" on `clock`, with `fails_with: "crowbar"`, and correct it to "The monitor catches it". It still has `is_defeated: false`, and can be signed. Only a signer who compares the words with `fails_with` would notice. Should README.md warn of that?
@@ -24,6 +26,8 @@ These are as you've already decided, and were seen again: one part under two cod
 
 ## 2027-01-07, at ecf1011
 **One bug found.** It loses no data, and gives no wrong verdict.
+
+*The bug and the three gaps below have since been fixed.*
 
 ### Bug: edits to an unrelated cause make a large copy fail
 **Input,** on an empty database with Postgres 15's default settings:
