@@ -133,7 +133,7 @@ pub proof fn grouping_hides_nothing(logic: Logic, fault: Int, branch: Int, one: 
     if holds(logic, input, one) or holds(logic, input, other) { weakens(logic, input, fault) }
   } by {
     weakens_holder(logic, fault, input, one)
-    weakens_holder(logic, fault, input, other)
+    weakens_holder(logic, fault, input, other)  // The same goes for the other backup.
   }
 }
 
