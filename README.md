@@ -105,7 +105,7 @@ A copy's `left_out` has each of the source's safeguards that wasn't copied and i
 
 An analysis is `open` until it's `signed`. An edit to any cause in its tree, or in the support of one of its safeguards, makes an open one `outdated`, and a signed one `reopened`. Either way, run a new analysis and sign that. Once an analysis is signed, the earlier ones of its tree, which are those with lower ids, are `superseded` if they were signed, and `outdated` if they weren't. Only an open analysis can be signed or have its safeguards changed, but any can be copied from.
 
-A tree can be analyzed if it has at most 3,000 causes and 20,000 links. The largest, with over four million pairs, takes about 5 seconds and 120 MB. The supports of one analysis may together have as many again, and attaching or copying beyond that gets 422 `tree_too_large`. At both limits, copying 3,000 safeguards takes a second or two, however often other causes are added or edited meanwhile.
+A tree can be analyzed if it has at most 3,000 causes and 20,000 links. The largest, with over four million pairs, takes about 5 seconds and 120 MB. The supports of one analysis may together have as many again, and attaching or copying beyond that gets 422 `tree_too_large`. At both limits, copying 3,000 safeguards takes up to about 3 seconds, however often other causes are added or edited meanwhile.
 
 ## What's proved, and what isn't
 The proofs are about what's worked out from a tree, a support or a review once it has been read. Handing the proved code the right values from a request and the database, storing its answers and showing them are only tested. So is the rule that a stored tree has all of its causes and no cycle.
