@@ -3,8 +3,9 @@ import tasks
 import server/scenarios
 import ./drawings { all_of, any_of, brakes, fault }
 import ./helpers {
-  admin, analyze, analyze_and_sign, conflict, draw, draw_tree, new_engineer, new_reviewer,
-  post_signature, put_cause, safeguard, sign_naming, test_keys, with_server,
+  admin, analyze, analyze_and_sign, conflict, copy_from, draw, draw_tree, new_engineer,
+  new_reviewer, post_signature, put_cause, retitle, safeguard, sign_naming, status_of, test_keys,
+  with_server,
 }
 
 with scenarios
@@ -47,7 +48,7 @@ test "an idempotency key is for one caller's analysis of one tree, however many 
 
     twins = simulate(only: [], () => tasks.map_index(3, _ => retrying.post(path, "")))
     expect twins.all(reply => reply.status() == 201 and reply.body == twins[0].body)
-    expect ann.put("/causes/fire", `{"revision":1,"title":"Smoke","kind":"fault"}`).status() == 200
+    expect retitle(ann, 1, "fire").status() == 200
     expect retrying.post(path, "").body == twins[0].body
     expect retrying.post("/trees/smoke/analyses", "").text_at("code") == "key_reused"
     expect ann.with_header("idempotency-key", " ").post(path, "").text_at("code") == "odd_key"
@@ -67,7 +68,7 @@ test "an edit to a shared branch reopens each signed analysis that reaches it, a
     expect ann.get("/analyses?cause=main-brake&status=signed").int_at("items.size") == 2
 
     expect put_cause(ann, 1, any_of("main-brake", ["pad-worn"])).json_at("reopened") == "[1,2]"
-    expect paths.map(path => rita.get(path).text_at("status")) == ["reopened", "reopened", "signed"]
+    expect paths.map(path => status_of(rita, path)) == ["reopened", "reopened", "signed"]
     expect rita.get("/analyses?status=reopened").int_at("items.size") == 2
 
     edits = rita.get("{paths[1]}/edits")
@@ -85,11 +86,11 @@ test "an analysis stays reopened if the edit is undone, until a later one is sig
     expect put_cause(ann, 1, any_of("power", ["pad-worn"])).json_at("reopened") == "[1]"
     expect put_cause(ann, 2, fault("power")).json_at("reopened") == "[]"
     _ = analyze(rita, "arm-drops")
-    expect rita.get(path).text_at("status") == "reopened"
+    expect status_of(rita, path) == "reopened"
     expect post_signature(rita, path).text_at("error") == "the analysis is reopened"
 
     _ = analyze_and_sign(rita, "arm-drops")
-    expect rita.get(path).text_at("status") == "superseded"
+    expect status_of(rita, path) == "superseded"
     expect rita.get(path).text_at("statement") == "Reviewed"
     expect rita.get("/analyses?status=reopened").int_at("items.size") == 0
   })
@@ -103,10 +104,9 @@ test "a new title reopens an analysis, but a handover or an edit that changes no
     expect put_cause(ann, 1, all_of("arm-drops", ["spare-brake", "main-brake"])).status() == 200
     expect admin().put("/causes/power/team", `{"team_id":2}`).status() == 200
     draw(bo, [any_of("above", ["arm-drops"])])
-    expect rita.get(path).text_at("status") == "signed"
+    expect status_of(rita, path) == "signed"
 
-    renamed = `{"revision":1,"title":"Either supply fails","kind":"fault"}`
-    expect bo.put("/causes/power", renamed).json_at("reopened") == "[1]"
+    expect retitle(bo, 1, "power").json_at("reopened") == "[1]"
   })
 }
 
@@ -128,20 +128,20 @@ test "signing an analysis outdates the earlier open ones, which can still be cop
     (a, b, c) = (analyze(ann, "arm-drops"), analyze(ann, "arm-drops"), analyze(ann, "arm-drops"))
     id = rita.post("{a}/safeguards", `{"fault":"power","description":"A crowbar"}`).int_at("id")
     expect safeguard(sam, b, "power").status() == 201
-    expect [a, b, c].all(path => ann.get(path).text_at("status") == "open")
+    expect [a, b, c].all(path => status_of(ann, path) == "open")
 
     expect post_signature(sam, b).status() == 201
     expect conflict(sign_naming(rita, a, [id])) == "not_open"
     expect conflict(safeguard(rita, a, "power")) == "not_open"
     expect conflict(rita.delete("{a}/safeguards/{id}")) == "not_open"
-    expect [a, b, c].map(path => ann.get(path).text_at("status")) == ["outdated", "signed", "open"]
+    expect [a, b, c].map(path => status_of(ann, path)) == ["outdated", "signed", "open"]
     open = ann.get("/analyses?event=arm-drops&status=open")
     expect open.int_at("items.size") == 1 and open.int_at("items.0.id") == 3
     expect ann.get("{a}/edits").int_at("items.size") == 0
 
-    expect rita.post("{c}/safeguards/copies", `{"from_analysis":1}`).int_at("copied") == 1
+    expect copy_from(rita, c, 1).int_at("copied") == 1
     expect post_signature(rita, c).status() == 201
-    expect [a, b].map(path => ann.get(path).text_at("status")) == ["outdated", "superseded"]
+    expect [a, b].map(path => status_of(ann, path)) == ["outdated", "superseded"]
   })
 }
 
@@ -155,11 +155,8 @@ test "if an edit races a signature, the signature is refused or the edit reports
       if i == signer { post_signature(rita, path) } else { put_cause(ann, 1, any_of("top", ["a"])) }
     })
 
-    outcome = (
-      replies[signer].status(),
-      replies[1 - signer].json_at("reopened"),
-      rita.get(path).text_at("status"),
-    )
+    outcome =
+      (replies[signer].status(), replies[1 - signer].json_at("reopened"), status_of(rita, path))
     expect outcome is (201, "[1]", "reopened") | (409, "[]", "outdated")
   })
 }

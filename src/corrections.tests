@@ -4,8 +4,9 @@ import keys
 import server/scenarios { Reply, TestClient, kill, start, wait }
 import ./drawings { any_of, fault }
 import ./helpers {
-  admin, analyze, conflict, correct, count_tries, draw, draw_tree, new_engineer, new_reviewer,
-  post_signature, race, safeguard_ids, sign_naming, test_keys, with_server,
+  admin, analyze, column, conflict, copy_from, correct, count_tries, draw, draw_tree, new_engineer,
+  new_reviewer, post_signature, race, read_pages, retitle, safeguard_ids, sign_naming, status_of,
+  test_keys, with_server,
 }
 
 with scenarios
@@ -38,26 +39,10 @@ fn Desk.correct(self, at: Int, description: Str) -> Reply {
   correct(@sam, @path, @ids()[at], description)
 }
 
-// The JSON of each safeguard, read a page at a time.
+// The JSON of each safeguard.
 fn Desk.listed(self, limit: Int = 100) -> List<Text> {
-  var items = List<Text>(), after = ""
-  loop {
-    page = @rita.get("{@path}/safeguards?limit={limit}&after={after}")
-    for at in 0..page.int_at("items.size") { items.push(page.json_at("items.{at}")) }
-    after = json.parse(page.body).at("next").opt_text() else return items
-  }
+  read_pages(@rita, "{@path}/safeguards", limit)
 }
-
-// One field of each item of one of the analysis's lists.
-fn Desk.column(self, list: Str, field: Str) -> List<Text> {
-  page = @rita.get("{@path}/{list}")
-  List.filled_by(
-    page.int_at("items.size"),
-    at => page.json_at("items.{at}.{field}").trim_chars("\""),
-  )
-}
-
-fn Desk.status(self) -> Text { @rita.get(@path).text_at("status") }
 
 fn made_at(safeguard: Str) -> Moment { json.parse(safeguard).at("made_at").decode<Moment>() }
 
@@ -74,9 +59,9 @@ test "a corrected safeguard keeps its place, and shows who wrote its words and w
       expect desk.listed(limit) == [reply.body, before[1], before[2]]
     }
 
-    expect desk.column("safeguards?fault=clock", "description")
+    expect column(desk.rita, "{desk.path}/safeguards?fault=clock", "description")
       == ["A watchdog trips", "The moniter catches it"]
-    expect desk.column("singles", "is_addressed") == ["true", "true"]
+    expect column(desk.rita, "{desk.path}/singles", "is_addressed") == ["true", "true"]
   })
 }
 
@@ -87,17 +72,19 @@ test "a corrected safeguard keeps its support and its verdict, and its analysis 
     expect desk.correct(1, "The monitor trips at 3 A").status() == 200
     reply = desk.correct(1, "The monitor trips at 2 A")
     expect reply.text_at("fails_with") == "monitor" and reply.json_at("is_defeated") == "false"
-    expect desk.column("safeguards", "description")
+    expect column(desk.rita, "{desk.path}/safeguards", "description")
       == ["A watchdgo trips", "The monitor trips at 2 A", "The monitor catches it"]
 
     id = reply.int_at("id")
-    expect desk.column("safeguards/{id}/causes", "code") == ["clock", "monitor", "ram"]
-    expect desk.column("safeguards/{id}/second-faults", "fault") == ["clock", "ram"]
-    expect desk.status() == "open" and desk.column("edits", "code") == []
+    expect column(desk.rita, "{desk.path}/safeguards/{id}/causes", "code")
+      == ["clock", "monitor", "ram"]
+    expect column(desk.rita, "{desk.path}/safeguards/{id}/second-faults", "fault")
+      == ["clock", "ram"]
+    expect status_of(desk.rita, desk.path) == "open"
+      and column(desk.rita, "{desk.path}/edits", "code") == []
 
-    expect desk.ann.put("/causes/ram", `{"revision":1,"title":"New","kind":"fault"}`).status()
-      == 200
-    expect desk.status() == "outdated"
+    expect retitle(desk.ann, 1, "ram").status() == 200
+    expect status_of(desk.rita, desk.path) == "outdated"
     expect conflict(desk.correct(0, "A watchdog trips")) == "not_open"
   })
 }
@@ -160,24 +147,20 @@ test "a correction outlasts a restart, and can then be signed" {
 
 // ## Copies
 
-fn Desk.copy_first(self) -> Int {
-  @rita.post("{@path}/safeguards/copies", `{"from_analysis":1}`).int_at("copied")
-}
-
 test "copying goes by the list's order and its wording as it is now, and a copy is corrected alone" {
   with_server(() => {
     a = new_desk()
     expect a.correct(0, "A watchdog trips").status() == 200
     originals = a.listed()
     b = Desk { ..a, path: analyze(a.rita, "runaway") }
-    expect b.copy_first() == 3
-    expect b.column("safeguards", "description")
+    expect copy_from(b.rita, b.path, 1).int_at("copied") == 3
+    expect column(b.rita, "{b.path}/safeguards", "description")
       == ["A watchdog trips", "The monitor trips at 5 A", "The moniter catches it"]
 
     expect b.correct(0, "A watchdog trips within 10 ms").int_at("copied_from") == 1
     expect a.listed() == originals
-    expect b.copy_first() == 1
-    expect b.column("safeguards", "description")[3] == "A watchdog trips"
+    expect copy_from(b.rita, b.path, 1).int_at("copied") == 1
+    expect column(b.rita, "{b.path}/safeguards", "description")[3] == "A watchdog trips"
 
     copies = b.listed()
     expect a.correct(2, "The monitor catches it").status() == 200
@@ -217,7 +200,7 @@ test "a corrected safeguard's old id is gone, and a repeated request changes not
 
     expect desk.correct(1, "At 1 A").status() == 200
     expect correct(keyed, desk.path, id, "At 3 A").status() == 409
-    expect desk.column("safeguards", "description")[1] == "At 1 A"
+    expect column(desk.rita, "{desk.path}/safeguards", "description")[1] == "At 1 A"
   })
 }
 
@@ -232,7 +215,7 @@ test "if a correction races a signature, only one succeeds" {
     if signed.status() == 201 {
       expect conflict(corrected) == "not_open" and desk.listed() == before
     } else {
-      expect conflict(signed) == "safeguards_differ" and desk.status() == "open"
+      expect conflict(signed) == "safeguards_differ" and status_of(desk.rita, desk.path) == "open"
       expect desk.listed() == [corrected.body, before[1], before[2]]
     }
   })
@@ -296,11 +279,10 @@ test "if a correction races a copy, that takes the safeguard once, in its place"
   with_server(() => {
     a = new_desk()
     (b, id) = (Desk { ..a, path: analyze(a.rita, "runaway") }, a.ids()[0])
-    (corrected, copied) = race(
-      () => correct(a.sam, a.path, id, "A watchdog trips"),
-      () => b.rita.post("{b.path}/safeguards/copies", `{"from_analysis":1}`),
-    )
+    (corrected, copied) =
+      race(() => correct(a.sam, a.path, id, "A watchdog trips"), () => copy_from(b.rita, b.path, 1))
     expect corrected.status() == 200 and copied.int_at("copied") == 3
-    expect b.column("safeguards", "description")[0][..] is "A watchdgo trips" | "A watchdog trips"
+    expect column(b.rita, "{b.path}/safeguards", "description")[0][..] is "A watchdgo trips"
+      | "A watchdog trips"
   })
 }

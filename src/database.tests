@@ -8,7 +8,7 @@ import ./database
 import ./drawings { all_of, fault }
 import ./helpers {
   admin, analyze, correct, draw, draw_tree, new_engineer, new_reviewer, post_signature, put_cause,
-  safeguard, safeguard_with, test_keys, with_server, with_token,
+  retitle, safeguard, safeguard_with, status_of, test_keys, with_server, with_token,
 }
 import ./main
 
@@ -41,7 +41,7 @@ test "the database refuses a signature over a bare single fault, or over older l
     expect_refused("signed_singles_are_addressed", sign_first)
 
     expect safeguard(rita, path, "fire").status() == 201
-    expect ann.put("/causes/fire", `{"revision":1,"title":"Smoke","kind":"fault"}`).status() == 200
+    expect retitle(ann, 1, "fire").status() == 200
     expect_refused("signed_logic_is_current", sign_first)
     expect_refused("revision_never_falls", "update cause set revision = 1")
   })
@@ -225,7 +225,7 @@ const signed_out_of_order: Sql = `
 
 test "stored signatures stay as they are, and outdate the unsigned analyses before them" {
   with_upgrade(signed_out_of_order, () => {
-    statuses = [1, 2, 3, 4].map(id => admin().get("/analyses/{id}").text_at("status"))
+    statuses = [1, 2, 3, 4].map(id => status_of(admin(), "/analyses/{id}"))
     expect statuses == ["outdated", "superseded", "signed", "open"]
     expect admin().get("/analyses/2").text_at("statement") == "A correction"
     expect admin().get("/analyses/3/safeguards").int_at("items.size") == 2

@@ -67,6 +67,16 @@ pub fn put_cause(engineer: TestClient, revision: Int, drawn: Definition) -> Repl
   )
 }
 
+pub fn put_title(engineer: TestClient, revision: Int, fault: Str, title: Str) -> Reply {
+  body = json.object().put("revision", revision).put("title", title).put("kind", "fault")
+  engineer.put("/causes/{fault}", body.finish())
+}
+
+// Gives a fault a title that it hasn't had.
+pub fn retitle(engineer: TestClient, revision: Int, fault: Str) -> Reply {
+  put_title(engineer, revision, fault, "Take {revision}")
+}
+
 // Draws the definitions, and declares the last an unwanted event.
 pub fn draw_tree(engineer: TestClient, definitions: [Definition]) {
   draw(engineer, definitions)
@@ -91,6 +101,34 @@ pub fn safeguard_with(reviewer: TestClient, analysis: Str, fault: Str, fails_wit
 
 pub fn correct(reviewer: TestClient, analysis: Str, id: Int, description: Str) -> Reply {
   reviewer.put("{analysis}/safeguards/{id}", json.object().put("description", description).finish())
+}
+
+// `into` is an analysis's path, and `from` is another's id.
+pub fn copy_from(reviewer: TestClient, into: Str, from: Int) -> Reply {
+  reviewer.post("{into}/safeguards/copies", json.object().put("from_analysis", from).finish())
+}
+
+pub fn status_of(reader: TestClient, analysis: Str) -> Text {
+  reader.get(analysis).text_at("status")
+}
+
+// One field of each item on a list's first page.
+pub fn column(reader: TestClient, list: Str, field: Str) -> List<Text> {
+  page = reader.get(list)
+  List.filled_by(
+    page.int_at("items.size"),
+    at => page.json_at("items.{at}.{field}").trim_chars("\""),
+  )
+}
+
+// The JSON of each of a list's items, read `limit` at a time.
+pub fn read_pages(reader: TestClient, list: Str, limit: Int) -> List<Text> {
+  var items = List<Text>(), after = ""
+  loop {
+    page = reader.get("{list}?limit={limit}&after={after}")
+    for at in 0..page.int_at("items.size") { items.push(page.json_at("items.{at}")) }
+    after = json.parse(page.body).at("next").opt_text() else return items
+  }
 }
 
 pub fn safeguard_ids(reader: TestClient, analysis: Str) -> List<Int> {

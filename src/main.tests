@@ -7,8 +7,8 @@ import server/request_search
 import server/scenarios { Reply, TestClient }
 import ./drawings { all_of, any_of, fault }
 import ./helpers {
-  admin, analyze, analyze_and_sign, correct, draw, draw_tree, new_engineer, new_reviewer, put_cause,
-  safeguard, safeguard_ids, safeguard_with, test_keys, with_server,
+  admin, analyze, analyze_and_sign, copy_from, correct, draw, draw_tree, new_engineer, new_reviewer,
+  put_cause, put_title, safeguard, safeguard_ids, safeguard_with, test_keys, with_server,
 }
 
 with scenarios
@@ -25,10 +25,7 @@ fn set_up(name: Str) -> Customer {
   _ = put_cause(engineer, 1, any_of(pad, [power]))
 
   path = analyze(reviewer, event)
-  _ = reviewer.post(
-    "{path}/safeguards/copies",
-    "\{\"from_analysis\":{signed.trim_prefix("/analyses/")}}",
-  )
+  _ = copy_from(reviewer, path, reviewer.get(signed).int_at("id"))
   _ = reviewer.delete("{path}/safeguards/{safeguard(reviewer, path, power).int_at("id")}")
   attached = safeguard_with(reviewer, path, power, "{name}-coil").int_at("id")
   id = correct(reviewer, path, attached, "A crowbar").int_at("id")
@@ -86,10 +83,7 @@ fn write_everywhere(ann: TestClient, rita: TestClient, text: Str) -> List<Reply>
       "/causes",
       json.object().put("title", text).put("kind", "fault").put("code", code).finish(),
     ),
-    ann.put(
-      "/causes/fire",
-      json.object().put("title", text).put("kind", "fault").put("revision", revision).finish(),
-    ),
+    put_title(ann, revision, "fire", text),
   ]
 }
 

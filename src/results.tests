@@ -3,7 +3,9 @@ import server/scenarios
 import ./drawings {
   Sketches, all_of, any_of, brake_parts, brakes, drawn_from, fault, minimal_cut_sets, reached,
 }
-import ./helpers { analyze, draw, draw_tree, new_engineer, put_cause, test_keys, with_server }
+import ./helpers {
+  analyze, draw, draw_tree, new_engineer, put_cause, read_pages, test_keys, with_server,
+}
 import ./logic { Definition }
 
 with scenarios
@@ -48,12 +50,7 @@ test "an edit changes a new analysis, and nothing in an old one" {
 
 // Follows a list's pages to its end. They're small, so that even a small tree has several.
 fn all_items<T: Json + Owned>(client: scenarios.TestClient, path: Str) -> List<T> {
-  var items = List<T>(), after = ""
-  loop {
-    reply = json.parse(client.get("{path}?limit=2&after={after}").body)
-    items.append(reply.at("items").decode<List<T>>())
-    after = reply.at("next").opt_text() else return items
-  }
+  read_pages(client, path, 2).map(item => json.decode<T>(item))
 }
 
 fn combinations(client: scenarios.TestClient, path: Str) -> List<List<Text>> {

@@ -5,8 +5,8 @@ import keys
 import server/scenarios { TestClient, kill, start }
 import ./drawings { all_of, any_of, fault, minimal_cut_sets, reached }
 import ./helpers {
-  admin, analyze, conflict, correct, draw, draw_tree, new_engineer, new_reviewer, sign_naming,
-  test_keys, with_server,
+  admin, analyze, conflict, copy_from, correct, draw, draw_tree, new_engineer, new_reviewer,
+  retitle, sign_naming, status_of, test_keys, with_server,
 }
 import ./logic { Definition, Kind }
 
@@ -286,8 +286,7 @@ fn World.remove(edit self, at: Int, pick: u8) {
 }
 
 fn World.copy_over(edit self, at: Int, from: Int) {
-  body = json.object().put("from_analysis", from + 1).finish()
-  reply = @sam.post("{path_of(at)}/safeguards/copies", body)
+  reply = copy_from(@sam, path_of(at), from + 1)
   (source, target) = (copy @analyses[from], copy @analyses[at])
   if @status(at) != "open" {
     expect reply.status() == 409
@@ -436,9 +435,7 @@ fn World.act(edit self, action: Action) {
     }
   }
 
-  for at in 0..@analyses.size {
-    expect @rita.get(path_of(at)).text_at("status") == @status(at)
-  }
+  for at in 0..@analyses.size { expect status_of(@rita, path_of(at)) == @status(at) }
 }
 
 fn team_body(team: Int) -> Text { json.object().put("team_id", team + 1).finish() }

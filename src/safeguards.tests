@@ -1,11 +1,10 @@
-import json
 import keys
 import tasks
-import server/scenarios { Reply, TestClient }
+import server/scenarios
 import ./drawings { all_of, any_of, brake_parts, brakes, fault }
 import ./helpers {
-  admin, analyze, draw, draw_tree, new_engineer, new_reviewer, put_cause, safeguard, sign_naming,
-  test_keys, with_server,
+  admin, analyze, copy_from, draw, draw_tree, new_engineer, new_reviewer, put_cause, retitle,
+  safeguard, sign_naming, test_keys, with_server,
 }
 
 with scenarios
@@ -60,21 +59,16 @@ test "safeguards are copied, except for a fault that was edited or has become a 
     for code in codes { expect safeguard(rita, earlier, code).status() == 201 }
 
     expect put_cause(ann, 1, all_of("both", ["promoted"])).status() == 200
-    expect ann.put("/causes/edited", `{"revision":1,"title":"New","kind":"fault"}`).status() == 200
+    expect retitle(ann, 1, "edited").status() == 200
     path = analyze(rita, "top")
     expect rita.get("{path}/safeguards").int_at("items.size") == 0
 
-    (copies, source) = ("{path}/safeguards/copies", `{"from_analysis":1}`)
-    expect ann.post(copies, source).status() == 403
-    expect rita.post(copies, source).int_at("copied") == 1
-    expect rita.post(copies, source).int_at("copied") == 0
+    expect copy_from(ann, path, 1).status() == 403
+    expect copy_from(rita, path, 1).int_at("copied") == 1
+    expect copy_from(rita, path, 1).int_at("copied") == 0
     copied = rita.get("{path}/safeguards")
     expect copied.text_at("items.0.fault") == "kept" and copied.int_at("items.0.copied_from") == 1
   })
-}
-
-fn copy_from(reviewer: TestClient, into: Str, from: Int) -> Reply {
-  reviewer.post("{into}/safeguards/copies", json.object().put("from_analysis", from).finish())
 }
 
 test "a copy says which safeguards it left out, and why" {
@@ -85,10 +79,7 @@ test "a copy says which safeguards it left out, and why" {
     a = analyze(rita, "drop")
     expect ["power", "pad", "pin", "coil"].map(code => safeguard(rita, a, code).int_at("id"))
       == [1, 2, 3, 4]
-    for code in ["power", "coil"] {
-      expect ann.put("/causes/{code}", `{"revision":1,"title":"New","kind":"fault"}`).status()
-        == 200
-    }
+    for code in ["power", "coil"] { expect retitle(ann, 1, code).status() == 200 }
 
     expect put_cause(ann, 1, any_of("main", ["pad", "pin", "power"])).status() == 200
     expect put_cause(ann, 1, any_of("spare", ["pin", "power"])).status() == 200
@@ -114,13 +105,11 @@ test "safeguards are copied only into an open analysis, from another of the same
     draw_tree(ann, [any_of("dark", ["power"])])
     (path, _, _) = (analyze(rita, "dark"), analyze(rita, "arm-drops"), analyze(rita, "dark"))
     for from in [1, 2, 9] {
-      reply = rita.post("{path}/safeguards/copies", "\{\"from_analysis\":{from}}")
-      expect reply.text_at("field") == "from_analysis"
+      expect copy_from(rita, path, from).text_at("field") == "from_analysis"
     }
 
     expect put_cause(ann, 1, fault("dark")).status() == 200
-    expect rita.post("{path}/safeguards/copies", `{"from_analysis":3}`).text_at("code")
-      == "not_open"
+    expect copy_from(rita, path, 3).text_at("code") == "not_open"
   })
 }
 
@@ -135,7 +124,7 @@ test "if three reviewers copy at the same time, each safeguard is copied once" {
     }
 
     copied = simulate(only: [], () => tasks.map(reviewers, reviewer => {
-      reviewer.post("{path}/safeguards/copies", `{"from_analysis":1}`).int_at("copied")
+      copy_from(reviewer, path, 1).int_at("copied")
     }))
 
     expect copied.sorted() == [0, 0, 2]
@@ -154,7 +143,7 @@ test "if a copy races a signature, only one succeeds" {
       if i == signer {
         sign_naming(rita, path, []).status()
       } else {
-        sam.post("{path}/safeguards/copies", `{"from_analysis":1}`).status()
+        copy_from(sam, path, 1).status()
       }
     }))
 

@@ -5,8 +5,8 @@ import server/scenarios
 import server/test_db
 import ./drawings { all_of, any_of, brakes, fault }
 import ./helpers {
-  admin, analyze, conflict, count_tries, draw_tree, new_engineer, new_reviewer, post_signature,
-  safeguard, sign_naming, test_keys, with_server,
+  admin, analyze, conflict, copy_from, count_tries, draw_tree, new_engineer, new_reviewer,
+  post_signature, safeguard, sign_naming, status_of, test_keys, with_server,
 }
 
 with scenarios
@@ -56,7 +56,7 @@ test "a reviewer can't sign over words that were swapped in after they read" {
     expect sam.post("{path}/safeguards", `{"fault":"power","description":"TBD"}`).status() == 201
 
     expect rita.post("{path}/signature", `{"statement":"The crowbar is adequate"}`).status() == 409
-    expect rita.get(path).text_at("status") == "open"
+    expect status_of(rita, path) == "open"
   })
 }
 
@@ -71,7 +71,7 @@ test "a safeguard that's replaced has to be read again, even if its words are th
 
     second = safeguard(sam, path, "power").int_at("id")
     expect conflict(sign_naming(rita, path, [first])) == "safeguards_differ"
-    expect rita.get(path).text_at("status") == "open"
+    expect status_of(rita, path) == "open"
     expect sign_naming(rita, path, [second]).status() == 201
     expect conflict(sign_naming(rita, path, [first])) == "not_open"
   })
@@ -148,7 +148,7 @@ test "if one reviewer signs as another removes the safeguard, only one succeeds"
     })
 
     expect statuses.sorted() == [201, 409] or statuses.sorted() == [204, 409]
-    is_signed = ann.get(path).text_at("status") == "signed"
+    is_signed = status_of(ann, path) == "signed"
     expect is_signed == (ann.get("{path}/safeguards").int_at("items.size") == 1)
   })
 }
@@ -165,7 +165,7 @@ test "if one reviewer signs as another attaches a safeguard, only one succeeds" 
     }))
 
     (signed, attached) = (replies[signer], replies[1 - signer])
-    saved = (ann.get(path).text_at("status"), ann.get("{path}/safeguards").int_at("items.size"))
+    saved = (status_of(ann, path), ann.get("{path}/safeguards").int_at("items.size"))
     if signed.status() == 201 {
       expect conflict(attached) == "not_open" and saved == ("signed", 1)
     } else {
@@ -188,7 +188,7 @@ test "if two analyses of a tree are signed at once, the later one stands" {
 
     (earlier, later) = (replies[first], replies[1 - first])
     expect later.status() == 201 and later.text_at("status") == "signed"
-    statuses = paths.map(path => ann.get(path).text_at("status"))
+    statuses = paths.map(path => status_of(ann, path))
     if earlier.status() == 201 {
       expect earlier.text_at("status") == "signed" and statuses == ["superseded", "signed"]
     } else {
@@ -212,7 +212,7 @@ test "a signature is refused if the safeguards change while it's being saved" {
       () => match change {
         "attach" => expect safeguard(sam, path, "coil-open").status() == 201
         "remove" => expect sam.delete("{path}/safeguards/{ids[1]}").status() == 204
-        else => expect sam.post("{path}/safeguards/copies", `{"from_analysis":1}`).status() == 200
+        else => expect copy_from(sam, path, 1).status() == 200
       },
     )
   })

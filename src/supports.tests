@@ -1,4 +1,3 @@
-import json
 import keys
 import tasks
 import server/db
@@ -6,9 +5,9 @@ import server/scenarios { Reply, TestClient }
 import server/test_db
 import ./drawings { all_of, any_of, fault }
 import ./helpers {
-  analyze, conflict, count_review_tries, count_tries, draw, draw_tree, new_engineer, new_reviewer,
-  post_signature, put_cause, race, safeguard, safeguard_ids, safeguard_with, sign_naming, test_keys,
-  with_server,
+  analyze, column, conflict, copy_from, count_review_tries, count_tries, draw, draw_tree,
+  new_engineer, new_reviewer, post_signature, put_cause, race, retitle, safeguard, safeguard_ids,
+  safeguard_with, sign_naming, status_of, test_keys, with_server,
 }
 
 with scenarios
@@ -36,31 +35,16 @@ fn Robot.attach_four(self) -> List<Int> {
   safeguard_ids(@rita, @path)
 }
 
-// One field of each item of a list.
-fn Robot.column(self, path: Str, field: Str) -> List<Text> {
-  page = @ann.get(path)
-  List.filled_by(
-    page.int_at("items.size"),
-    at => page.json_at("items.{at}.{field}").trim_chars("\""),
-  )
+fn Robot.support(self, id: Int) -> List<Text> {
+  column(@ann, "{@path}/safeguards/{id}/causes", "code")
 }
-
-fn Robot.support(self, id: Int) -> List<Text> { @column("{@path}/safeguards/{id}/causes", "code") }
 
 fn Robot.second_faults(self, id: Int) -> List<Text> {
-  @column("{@path}/safeguards/{id}/second-faults", "fault")
+  column(@ann, "{@path}/safeguards/{id}/second-faults", "fault")
 }
-
-fn Robot.status(self) -> Text { @ann.get(@path).text_at("status") }
 
 // Either source alone now takes out the supply.
 fn Robot.rewire(self) -> Reply { put_cause(@bo, 1, any_of("supply", ["battery", "mains"])) }
-
-fn Robot.retitle(self, code: Str, revision: Int) -> Reply {
-  body =
-    json.object().put("revision", revision).put("title", "Take {revision}").put("kind", "fault")
-  @ann.put("/causes/{code}", body.finish())
-}
 
 const whole_monitor: List<Text> = ["battery", "clock", "mains", "monitor", "ram", "supply"]
 
@@ -71,8 +55,8 @@ test "a safeguard shows what it fails with, whether it's defeated, and its suppo
     robot = new_robot()
     [g1, g2, g3, g4] = robot.attach_four() else panic("there are four")
     list = "{robot.path}/safeguards"
-    expect robot.column(list, "is_defeated") == ["true", "false", "false", "false"]
-    expect robot.column("{list}?fault=fet", "fails_with") == ["monitor"]
+    expect column(robot.ann, list, "is_defeated") == ["true", "false", "false", "false"]
+    expect column(robot.ann, "{list}?fault=fet", "fails_with") == ["monitor"]
     expect not robot.ann.get(list).json_at("items.3").contains("fails_with")
 
     expect [g1, g2, g3].all(id => robot.support(id) == whole_monitor)
@@ -106,7 +90,7 @@ test "a safeguard may fail with any cause, inside or outside the tree" {
       expect refused.status() == 400 and refused.text_at("field") == "fault"
     }
 
-    expect robot.retitle("fet", 1).status() == 200
+    expect retitle(robot.ann, 1, "fet").status() == 200
     expect conflict(robot.attach("fet", "nothing")) == "not_open"
   })
 }
@@ -134,7 +118,7 @@ test "second faults come from the support, whatever has been edited since" {
     if is_edited {
       expect robot.rewire().status() == 200
       expect put_cause(robot.ann, 1, any_of("ram", ["fet"])).status() == 200
-      expect robot.retitle("clock", 1).status() == 200
+      expect retitle(robot.ann, 1, "clock").status() == 200
     }
 
     expect ids.map(id => robot.second_faults(id))
@@ -155,8 +139,8 @@ test "a defeated safeguard doesn't address its fault, but a signature has to nam
     (rita, path) = (robot.rita, robot.path)
     [g1, g2, g3] = ["clock", "fet", "mains"].map(code => robot.attach(code, "monitor").int_at("id"))
       else panic("there are three")
-    expect robot.column("{path}/singles", "fault") == ["clock", "fet", "mains"]
-    expect robot.column("{path}/singles", "is_addressed") == ["false", "true", "true"]
+    expect column(robot.ann, "{path}/singles", "fault") == ["clock", "fet", "mains"]
+    expect column(robot.ann, "{path}/singles", "is_addressed") == ["false", "true", "true"]
     refused = sign_naming(rita, path, [g1, g2, g3])
     expect conflict(refused) == "unaddressed_faults"
     expect refused.text_at("error")
@@ -164,15 +148,15 @@ test "a defeated safeguard doesn't address its fault, but a signature has to nam
 
     words = safeguard(rita, path, "clock")
     expect words.json_at("is_defeated") == "false"
-    expect robot.column("{path}/singles", "is_addressed") == ["true", "true", "true"]
+    expect column(robot.ann, "{path}/singles", "is_addressed") == ["true", "true", "true"]
     g4 = words.int_at("id")
     expect conflict(sign_naming(rita, path, [g2, g3, g4])) == "safeguards_differ"
 
     signed = sign_naming(rita, path, [g1, g2, g3, g4])
     expect signed.status() == 201
     expect ["single", "pair", "weak_point"].map(kind => signed.int_at("{kind}_count")) == [3, 0, 0]
-    expect robot.column("{path}/causes", "code") == ["clock", "fet", "mains", "runaway"]
-    expect ["pairs", "weak-points"].all(list => robot.column("{path}/{list}", "fault") == [])
+    expect column(robot.ann, "{path}/causes", "code") == ["clock", "fet", "mains", "runaway"]
+    expect ["pairs", "weak-points"].all(list => column(robot.ann, "{path}/{list}", "fault") == [])
   })
 }
 
@@ -184,14 +168,14 @@ test "an edit to a support reopens a signed analysis once, and leaves the suppor
     ids = robot.attach_four()
     expect post_signature(robot.rita, robot.path).status() == 201
     expect robot.rewire().json_at("reopened") == "[1]"
-    expect robot.status() == "reopened"
-    expect robot.column("{robot.path}/edits", "code") == ["supply"]
-    expect robot.column("/analyses?cause=supply", "id") == ["1"]
+    expect status_of(robot.ann, robot.path) == "reopened"
+    expect column(robot.ann, "{robot.path}/edits", "code") == ["supply"]
+    expect column(robot.ann, "/analyses?cause=supply", "id") == ["1"]
 
     list = "{robot.path}/safeguards"
-    expect robot.column(list, "is_defeated") == ["true", "false", "false", "false"]
+    expect column(robot.ann, list, "is_defeated") == ["true", "false", "false", "false"]
     expect ids.map(id => robot.support(id)) == [whole_monitor, whole_monitor, whole_monitor, []]
-    expect robot.column("{list}/{ids[2]}/causes", "revision") == ["1", "1", "1", "1", "1", "1"]
+    expect column(robot.ann, "{list}/{ids[2]}/causes", "revision") == ["1", "1", "1", "1", "1", "1"]
   })
 }
 
@@ -200,9 +184,9 @@ test "an edit to a cause that's in both the tree and a support counts once" {
     robot = new_robot()
     _ = robot.attach_four()
     expect post_signature(robot.rita, robot.path).status() == 201
-    expect robot.retitle("clock", 1).json_at("reopened") == "[1]"
-    expect robot.column("{robot.path}/edits", "code") == ["clock"]
-    expect robot.column("/analyses?cause=clock", "id") == ["1"]
+    expect retitle(robot.ann, 1, "clock").json_at("reopened") == "[1]"
+    expect column(robot.ann, "{robot.path}/edits", "code") == ["clock"]
+    expect column(robot.ann, "/analyses?cause=clock", "id") == ["1"]
   })
 }
 
@@ -210,18 +194,21 @@ test "an edit counts only if it comes while the safeguard is attached" {
   with_server(() => {
     robot = new_robot()
     (list, edits) = ("{robot.path}/safeguards", "{robot.path}/edits")
-    expect robot.retitle("ram", 1).status() == 200 and robot.status() == "open"
+    expect retitle(robot.ann, 1, "ram").status() == 200
+      and status_of(robot.ann, robot.path) == "open"
     first = robot.attach("fet", "monitor").int_at("id")
-    expect robot.column("{list}/{first}/causes", "revision") == ["1", "1", "1", "1", "2", "1"]
-    expect robot.status() == "open" and robot.column(edits, "code") == []
+    expect column(robot.ann, "{list}/{first}/causes", "revision") == ["1", "1", "1", "1", "2", "1"]
+    expect status_of(robot.ann, robot.path) == "open" and column(robot.ann, edits, "code") == []
 
     expect robot.rita.delete("{list}/{first}").status() == 204
-    expect robot.retitle("ram", 2).status() == 200 and robot.status() == "open"
-    expect robot.column("/analyses?cause=ram", "id") == []
+    expect retitle(robot.ann, 2, "ram").status() == 200
+      and status_of(robot.ann, robot.path) == "open"
+    expect column(robot.ann, "/analyses?cause=ram", "id") == []
 
     second = robot.attach("fet", "monitor").int_at("id")
-    expect robot.retitle("battery", 1).json_at("reopened") == "[]"
-    expect robot.status() == "outdated" and robot.column(edits, "code") == ["battery"]
+    expect retitle(robot.ann, 1, "battery").json_at("reopened") == "[]"
+    expect status_of(robot.ann, robot.path) == "outdated"
+      and column(robot.ann, edits, "code") == ["battery"]
     expect conflict(robot.rita.delete("{list}/{second}")) == "not_open"
   })
 }
@@ -231,10 +218,6 @@ test "an edit counts only if it comes while the safeguard is attached" {
 // The same people, at a new analysis of the tree.
 fn Robot.rerun(self) -> Robot { Robot { ..self, path: analyze(@rita, "runaway") } }
 
-fn Robot.copy_first(self) -> Reply {
-  @rita.post("{@path}/safeguards/copies", `{"from_analysis":1}`)
-}
-
 test "a copy takes its support as it is now, and is judged afresh" {
   with_server(() => {
     first = new_robot()
@@ -243,19 +226,19 @@ test "a copy takes its support as it is now, and is judged afresh" {
     expect first.rewire().status() == 200
 
     second = first.rerun()
-    expect second.copy_first().int_at("copied") == 4
-    expect second.column("{second.path}/safeguards", "is_defeated")
+    expect copy_from(second.rita, second.path, 1).int_at("copied") == 4
+    expect column(second.ann, "{second.path}/safeguards", "is_defeated")
       == ["true", "false", "true", "false"]
     expect second.second_faults(safeguard_ids(second.rita, second.path)[1])
       == ["battery", "clock", "mains", "ram"]
     expect conflict(post_signature(second.rita, second.path)) == "unaddressed_faults"
-    expect second.copy_first().int_at("copied") == 0
+    expect copy_from(second.rita, second.path, 1).int_at("copied") == 0
 
     // The monitor gets a clock of its own.
     expect put_cause(first.bo, 1, any_of("monitor", ["ram"])).status() == 200
     third = first.rerun()
-    expect third.copy_first().int_at("copied") == 4
-    expect third.column("{third.path}/safeguards", "is_defeated").all(each => each == "false")
+    expect copy_from(third.rita, third.path, 1).int_at("copied") == 4
+    expect column(third.ann, "{third.path}/safeguards", "is_defeated").all(each => each == "false")
     expect third.support(safeguard_ids(third.rita, third.path)[0]) == ["monitor", "ram"]
   })
 }
@@ -266,10 +249,10 @@ test "a safeguard is only there already if it fails with the same cause" {
     for code in ["fet", "runaway", "ram"] { expect first.attach("fet", code).status() == 201 }
     second = first.rerun()
     expect safeguard(second.rita, second.path, "fet").status() == 201
-    expect second.copy_first().int_at("copied") == 3
+    expect copy_from(second.rita, second.path, 1).int_at("copied") == 3
 
     expect safeguard(first.rita, first.path, "fet").status() == 201
-    expect second.copy_first().int_at("copied") == 0
+    expect copy_from(second.rita, second.path, 1).int_at("copied") == 0
   })
 }
 
@@ -277,9 +260,10 @@ test "a safeguard that isn't copied brings no support" {
   with_server(() => {
     first = new_robot()
     expect first.attach("fet", "ram").status() == 201
-    expect first.retitle("fet", 1).status() == 200
-    expect first.rerun().copy_first().int_at("copied") == 0
-    expect first.column("/analyses?cause=ram", "id") == ["1"]
+    expect retitle(first.ann, 1, "fet").status() == 200
+    second = first.rerun()
+    expect copy_from(second.rita, second.path, 1).int_at("copied") == 0
+    expect column(first.ann, "/analyses?cause=ram", "id") == ["1"]
   })
 }
 
@@ -290,8 +274,8 @@ test "if an edit to a support races a signature, that's refused or the edit repo
     robot = new_robot()
     ids = robot.attach_four()
     (signed, edited) =
-      race(() => sign_naming(robot.rita, robot.path, ids), () => robot.retitle("ram", 1))
-    outcome = (edited.json_at("reopened"), robot.status())
+      race(() => sign_naming(robot.rita, robot.path, ids), () => retitle(robot.ann, 1, "ram"))
+    outcome = (edited.json_at("reopened"), status_of(robot.ann, robot.path))
     if signed.status() == 201 {
       expect outcome == ("[1]", "reopened")
     } else {
@@ -305,7 +289,7 @@ test "if an edit races a new safeguard, that has the new support or is outdated"
     robot = new_robot()
     (attached, edited) = race(() => robot.attach("mains", "monitor"), () => robot.rewire())
     expect attached.status() == 201 and edited.status() == 200
-    expect (attached.json_at("is_defeated"), robot.status()) is ("true", "open")
+    expect (attached.json_at("is_defeated"), status_of(robot.ann, robot.path)) is ("true", "open")
       | ("false", "outdated")
   })
 }
@@ -315,10 +299,10 @@ test "if an edit races a copy, that has the new support or is outdated" {
     first = new_robot()
     expect first.attach("mains", "monitor").status() == 201
     second = first.rerun()
-    (copied, edited) = race(() => second.copy_first(), () => first.rewire())
+    (copied, edited) = race(() => copy_from(second.rita, second.path, 1), () => first.rewire())
     expect copied.int_at("copied") == 1 and edited.status() == 200
-    verdict = second.column("{second.path}/safeguards", "is_defeated")[0]
-    expect (verdict, second.status()) is ("true", "open") | ("false", "outdated")
+    verdict = column(second.ann, "{second.path}/safeguards", "is_defeated")[0]
+    expect (verdict, status_of(second.ann, second.path)) is ("true", "open") | ("false", "outdated")
   })
 }
 
@@ -328,12 +312,13 @@ test "a copy whose support is edited while it's being saved has the old one, and
     expect first.attach("mains", "supply").status() == 201
     second = first.rerun()
     _ = count_review_tries(
-      () => expect second.copy_first().int_at("copied") == 1,
+      () => expect copy_from(second.rita, second.path, 1).int_at("copied") == 1,
       () => expect first.rewire().status() == 200,
     )
     list = "{second.path}/safeguards"
-    expect second.column(list, "is_defeated") == ["false"] and second.status() == "outdated"
-    expect second.column("{list}/2/causes", "kind") == ["fault", "fault", "all_of"]
+    expect column(second.ann, list, "is_defeated") == ["false"]
+      and status_of(second.ann, second.path) == "outdated"
+    expect column(second.ann, "{list}/2/causes", "kind") == ["fault", "fault", "all_of"]
   })
 }
 
@@ -364,7 +349,7 @@ test "an edit to a support reports a signature that overlaps it, even one that i
     robot = new_robot()
     _ = robot.attach_four()
     _ = count_tries(
-      () => expect robot.retitle("ram", 1).json_at("reopened") == "[1]",
+      () => expect retitle(robot.ann, 1, "ram").json_at("reopened") == "[1]",
       () => {
         with db.Pool = db.new_pool(), db.Db = test_db.of_scene() {
           db.read_committed(tx => {
@@ -386,14 +371,14 @@ test "if an edit races two safeguards, each is judged on the support that it sho
     }))
 
     expect replies[editor].status() == 200
-    is_open = robot.status() == "open"
+    is_open = status_of(robot.ann, robot.path) == "open"
     for reply in replies[..editor] + replies[editor + 1..] {
       if not is_open and reply.status() == 409 {
         expect conflict(reply) == "not_open"
         continue
       }
 
-      kinds = robot.column("{robot.path}/safeguards/{reply.int_at("id")}/causes", "kind")
+      kinds = column(robot.ann, "{robot.path}/safeguards/{reply.int_at("id")}/causes", "kind")
       expect (is_open, reply.json_at("is_defeated"), kinds[2]) is (true, "true", "any_of")
         | (false, "false", "all_of")
     }

@@ -4,8 +4,9 @@ import keys
 import server/scenarios { TestClient }
 import ./drawings { any_of, fault }
 import ./helpers {
-  admin, analyze, correct, count_review_tries, count_tries, draw, draw_tree, new_engineer,
-  new_reviewer, post_cause, put_cause, safeguard_with, sign_naming, test_keys, with_server,
+  admin, analyze, copy_from, correct, count_review_tries, count_tries, draw, draw_tree,
+  new_engineer, new_reviewer, post_cause, put_cause, retitle, safeguard_with, sign_naming,
+  test_keys, with_server,
 }
 
 with scenarios
@@ -27,8 +28,7 @@ type ReviewWrite = copy_over | attach | correct | remove | sign
 
 fn review(reviewer: TestClient, write: ReviewWrite) {
   match write {
-    :copy_over => expect reviewer.post("/analyses/2/safeguards/copies", `{"from_analysis":1}`).body
-      == `{"copied":1,"left_out":[]}`
+    :copy_over => expect copy_from(reviewer, "/analyses/2", 1).body == `{"copied":1,"left_out":[]}`
     :attach => expect safeguard_with(reviewer, "/analyses/2", "fire", "monitor").status() == 201
     :correct => expect correct(reviewer, "/analyses/1", 1, "A sprinkler").status() == 200
     :remove => expect reviewer.delete("/analyses/1/safeguards/1").status() == 204
@@ -42,9 +42,7 @@ type CatalogWrite = add | retitle | redraw | hand_over
 fn Desk.write(self, write: CatalogWrite) {
   match write {
     :add => expect post_cause(@ann, any_of("new", ["fire", "monitor"])).status() == 201
-    :retitle => expect @ann.put("/causes/unrelated", `{"revision":1,"title":"New","kind":"fault"}`)
-        .status()
-      == 200
+    :retitle => expect retitle(@ann, 1, "unrelated").status() == 200
     :redraw => expect put_cause(@ann, 1, any_of("unrelated", ["fire", "monitor"])).status() == 200
     :hand_over => expect admin().put("/causes/unrelated/team", `{"team_id":1}`).status() == 200
   }
