@@ -4,8 +4,8 @@ import server/scenarios
 import ./drawings { all_of, any_of, brakes, fault }
 import ./helpers {
   admin, analyze, analyze_and_sign, conflict, copy_from, draw, draw_tree, new_engineer,
-  new_reviewer, post_signature, put_cause, retitle, safeguard, sign_naming, status_of, test_keys,
-  with_server,
+  new_reviewer, post_signature, put_cause, race, retitle, safeguard, sign_naming, status_of,
+  test_keys, with_server,
 }
 
 with scenarios
@@ -146,35 +146,26 @@ test "signing an analysis outdates the earlier open ones, which can still be cop
 }
 
 test "if an edit races a signature, the signature is refused or the edit reports reopening it" {
-  signer = each(0, 1)
   with_server(() => {
     (ann, rita) = (new_engineer("ann"), new_reviewer("rita"))
     draw_tree(ann, [fault("a"), fault("b"), all_of("top", ["a", "b"])])
     path = analyze(rita, "top")
-    replies = tasks.map_index(2, i => {
-      if i == signer { post_signature(rita, path) } else { put_cause(ann, 1, any_of("top", ["a"])) }
-    })
-
-    outcome =
-      (replies[signer].status(), replies[1 - signer].json_at("reopened"), status_of(rita, path))
+    (signed, edited) =
+      race(() => post_signature(rita, path), () => put_cause(ann, 1, any_of("top", ["a"])))
+    outcome = (signed.status(), edited.json_at("reopened"), status_of(rita, path))
     expect outcome is (201, "[1]", "reopened") | (409, "[]", "outdated")
   })
 }
 
 test "if an edit races an analysis, that has the new logic or is outdated" {
-  editor = each(0, 1)
   with_server(() => {
     (ann, rita) = (new_engineer("ann"), new_reviewer("rita"))
     draw_tree(ann, [fault("a"), fault("b"), all_of("top", ["a", "b"])])
-    statuses = simulate(only: [], () => tasks.map_index(2, i => {
-      if i == editor {
-        put_cause(ann, 1, any_of("top", ["a", "b"])).status()
-      } else {
-        rita.post("/trees/top/analyses", "").status()
-      }
-    }))
-
-    expect statuses.sorted() == [200, 201]
+    (edited, analyzed) = race(
+      () => put_cause(ann, 1, any_of("top", ["a", "b"])),
+      () => rita.post("/trees/top/analyses", ""),
+    )
+    expect edited.status() == 200 and analyzed.status() == 201
     analysis = rita.get("/analyses/{rita.get("/analyses").int_at("items.0.id")}")
     expect (analysis.text_at("status"), analysis.int_at("single_count")) is ("open", 2)
       | ("outdated", 0)

@@ -1,9 +1,8 @@
 import keys
-import tasks
 import server/scenarios
 import ./drawings { all_of, any_of, brakes, fault }
 import ./helpers {
-  admin, draw, new_engineer, new_reviewer, post_cause, put_cause, test_keys, with_server,
+  admin, draw, new_engineer, new_reviewer, post_cause, put_cause, race, test_keys, with_server,
 }
 
 with scenarios
@@ -92,9 +91,11 @@ test "of two edits to the same revision, only one is saved" {
   with_server(() => {
     ann = new_engineer("ann")
     draw(ann, brakes())
-    inputs = ["power", "pad-worn"]
-    replies = tasks.map_index(2, i => put_cause(ann, 1, any_of("main-brake", [inputs[i]])))
-    expect replies.map(reply => reply.status()).sorted() == [200, 409]
+    (first, second) = race(
+      () => put_cause(ann, 1, any_of("main-brake", ["power"])),
+      () => put_cause(ann, 1, any_of("main-brake", ["pad-worn"])),
+    )
+    expect [first.status(), second.status()].sorted() == [200, 409]
     expect ann.get("/causes/main-brake/revisions").int_at("items.size") == 2
   })
 }
@@ -113,28 +114,26 @@ test "a cause can't be made one of its own causes" {
 
 test "two teams can't close a cycle between them at the same time" {
   with_server(() => {
-    (engineers, codes) = ([new_engineer("ann"), new_engineer("bo")], ["left", "right"])
-    for i in 0..2 { draw(engineers[i], [fault(codes[i])]) }
-    replies = tasks.map_index(2, i => put_cause(engineers[i], 1, any_of(codes[i], [codes[1 - i]])))
-    expect replies.map(reply => reply.status()).sorted() == [200, 409]
+    (ann, bo) = (new_engineer("ann"), new_engineer("bo"))
+    draw(ann, [fault("left")])
+    draw(bo, [fault("right")])
+    (by_ann, by_bo) = race(
+      () => put_cause(ann, 1, any_of("left", ["right"])),
+      () => put_cause(bo, 1, any_of("right", ["left"])),
+    )
+    expect [by_ann.status(), by_bo.status()].sorted() == [200, 409]
   })
 }
 
 test "if an edit races a handover, it's saved before the handover or refused" {
-  editor = each(0, 1)
   with_server(() => {
     (ann, _) = (new_engineer("ann"), new_engineer("bo"))
     draw(ann, brakes())
-    replies = simulate(only: [], () => tasks.map_index(2, i => {
-      if i == editor {
-        put_cause(ann, 1, fault("main-brake"))
-      } else {
-        admin().put("/causes/main-brake/team", `{"team_id":2}`)
-      }
-    }))
-
-    handed_over = replies[1 - editor]
-    expect (replies[editor].status(), handed_over.int_at("revision")) is (200, 2) | (403, 1)
+    (edited, handed_over) = race(
+      () => put_cause(ann, 1, fault("main-brake")),
+      () => admin().put("/causes/main-brake/team", `{"team_id":2}`),
+    )
+    expect (edited.status(), handed_over.int_at("revision")) is (200, 2) | (403, 1)
     expect ann.get("/causes/main-brake").body == handed_over.body
   })
 }

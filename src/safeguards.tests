@@ -3,7 +3,7 @@ import tasks
 import server/scenarios
 import ./drawings { all_of, any_of, brake_parts, brakes, fault }
 import ./helpers {
-  admin, analyze, copy_from, draw, draw_tree, new_engineer, new_reviewer, put_cause, retitle,
+  admin, analyze, copy_from, draw, draw_tree, new_engineer, new_reviewer, put_cause, race, retitle,
   safeguard, sign_naming, test_keys, with_server,
 }
 
@@ -133,21 +133,13 @@ test "if three reviewers copy at the same time, each safeguard is copied once" {
 }
 
 test "if a copy races a signature, only one succeeds" {
-  signer = each(0, 1)
   with_server(() => {
     (ann, rita, sam) = (new_engineer("ann"), new_reviewer("rita"), new_reviewer("sam"))
     draw_tree(ann, [fault("a"), fault("b"), all_of("top", ["a", "b"])])
     (earlier, path) = (analyze(ann, "top"), analyze(ann, "top"))
     expect safeguard(rita, earlier, "a").status() == 201
-    statuses = simulate(only: [], () => tasks.map_index(2, i => {
-      if i == signer {
-        sign_naming(rita, path, []).status()
-      } else {
-        copy_from(sam, path, 1).status()
-      }
-    }))
-
+    (signed, copied) = race(() => sign_naming(rita, path, []), () => copy_from(sam, path, 1))
     saved = ann.get("{path}/safeguards").int_at("items.size")
-    expect (statuses[signer], statuses[1 - signer], saved) is (409, 200, 1) | (201, 409, 0)
+    expect (signed.status(), copied.status(), saved) is (409, 200, 1) | (201, 409, 0)
   })
 }

@@ -1,12 +1,11 @@
 import keys
-import tasks
 import server/db
 import server/scenarios
 import server/test_db
 import ./drawings { all_of, any_of, brakes, fault }
 import ./helpers {
   admin, analyze, conflict, copy_from, count_tries, draw_tree, new_engineer, new_reviewer,
-  post_signature, safeguard, sign_naming, status_of, test_keys, with_server,
+  post_signature, race, safeguard, sign_naming, status_of, test_keys, with_server,
 }
 
 with scenarios
@@ -133,38 +132,27 @@ test "a signed analysis takes no second signature, and its safeguards are fixed"
 }
 
 test "if one reviewer signs as another removes the safeguard, only one succeeds" {
-  signer = each(0, 1)
   with_server(() => {
     (ann, rita, sam) = (new_engineer("ann"), new_reviewer("rita"), new_reviewer("sam"))
     draw_tree(ann, [fault("fire")])
     path = analyze(ann, "fire")
     id = safeguard(rita, path, "fire").int_at("id")
-    statuses = tasks.map_index(2, i => {
-      if i == signer {
-        sign_naming(rita, path, [id]).status()
-      } else {
-        sam.delete("{path}/safeguards/{id}").status()
-      }
-    })
-
-    expect statuses.sorted() == [201, 409] or statuses.sorted() == [204, 409]
+    (signed, removed) =
+      race(() => sign_naming(rita, path, [id]), () => sam.delete("{path}/safeguards/{id}"))
+    expect (signed.status(), removed.status()) is (201, 409) | (409, 204)
     is_signed = status_of(ann, path) == "signed"
     expect is_signed == (ann.get("{path}/safeguards").int_at("items.size") == 1)
   })
 }
 
 test "if one reviewer signs as another attaches a safeguard, only one succeeds" {
-  signer = each(0, 1)
   with_server(() => {
     (ann, rita, sam) = (new_engineer("ann"), new_reviewer("rita"), new_reviewer("sam"))
     draw_tree(ann, brakes())
     path = analyze(ann, "arm-drops")
     id = safeguard(rita, path, "power").int_at("id")
-    replies = simulate(only: [], () => tasks.map_index(2, i => {
-      if i == signer { sign_naming(rita, path, [id]) } else { safeguard(sam, path, "pad-worn") }
-    }))
-
-    (signed, attached) = (replies[signer], replies[1 - signer])
+    (signed, attached) =
+      race(() => sign_naming(rita, path, [id]), () => safeguard(sam, path, "pad-worn"))
     saved = (status_of(ann, path), ann.get("{path}/safeguards").int_at("items.size"))
     if signed.status() == 201 {
       expect conflict(attached) == "not_open" and saved == ("signed", 1)
@@ -176,17 +164,13 @@ test "if one reviewer signs as another attaches a safeguard, only one succeeds" 
 }
 
 test "if two analyses of a tree are signed at once, the later one stands" {
-  first = each(0, 1)
   with_server(() => {
-    (ann, reviewers) = (new_engineer("ann"), [new_reviewer("rita"), new_reviewer("sam")])
+    (ann, rita, sam) = (new_engineer("ann"), new_reviewer("rita"), new_reviewer("sam"))
     draw_tree(ann, brakes())
     paths = [analyze(ann, "arm-drops"), analyze(ann, "arm-drops")]
-    ids = paths.map(path => safeguard(reviewers[0], path, "power").int_at("id"))
-    replies = simulate(only: [], () => tasks.map([first, 1 - first], at => {
-      sign_naming(reviewers[at], paths[at], [ids[at]])
-    }))
-
-    (earlier, later) = (replies[first], replies[1 - first])
+    ids = paths.map(path => safeguard(rita, path, "power").int_at("id"))
+    (earlier, later) =
+      race(() => sign_naming(rita, paths[0], [ids[0]]), () => sign_naming(sam, paths[1], [ids[1]]))
     expect later.status() == 201 and later.text_at("status") == "signed"
     statuses = paths.map(path => status_of(ann, path))
     if earlier.status() == 201 {
