@@ -1,13 +1,11 @@
 // Writes to the catalog aren't serializable, so only their own locks keep these rules.
 import keys
 import tasks
-import server/db
 import server/scenarios { TestClient }
-import server/test_db
 import ./drawings { all_of, any_of, fault }
 import ./helpers {
-  admin, analyze, analyze_and_sign, conflict, draw, draw_tree, new_engineer, new_reviewer,
-  post_cause, put_cause, race, test_keys, with_server,
+  admin, analyze, analyze_and_sign, behind_locks, conflict, draw, draw_tree, insert_signature,
+  new_engineer, new_reviewer, post_cause, put_cause, race, test_keys, with_server,
 }
 
 with scenarios
@@ -55,19 +53,11 @@ test "an edit waits for a signature that has passed its checks, and then reports
   with_server(() => {
     ann = draw_pair()
     _ = analyze(new_reviewer("rita"), "top")
-    with db.Pool = db.new_pool(), db.Db = test_db.of_scene() {
-      _ = tasks.all(
-        () => db.transaction_no_retry(tx => {
-          tx.execute(db.unchecked("insert into signature values (1, 3, now(), 'Fine')"))
-          _ = tx.execute_and_count(db.unchecked("set constraints all immediate"))
-          _ = tasks.sleep(1s)
-        }),
-        () => {
-          _ = tasks.sleep(500ms)
-          expect put_cause(ann, 1, any_of("a", ["c"])).json_at("reopened") == "[1]"
-        },
-      )
-    }
+    behind_locks(
+      [insert_signature(1), "set constraints all immediate"],
+      () => expect put_cause(ann, 1, any_of("a", ["c"])).json_at("reopened") == "[1]",
+      meanwhile: () => {},
+    )
   })
 }
 

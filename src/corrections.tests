@@ -4,7 +4,7 @@ import keys
 import server/scenarios { Reply, TestClient, kill, start, wait }
 import ./drawings { any_of, fault }
 import ./helpers {
-  admin, analyze, column, conflict, copy_from, correct, count_tries, draw, draw_tree, new_engineer,
+  admin, analyze, column, conflict, copy_from, correct, draw, draw_tree, hold_up, new_engineer,
   new_reviewer, post_signature, race, read_pages, retitle, safeguard_ids, sign_naming, status_of,
   test_keys, with_server,
 }
@@ -225,7 +225,8 @@ test "a signature is refused if a safeguard is corrected while it's being saved"
   with_server(() => {
     desk = new_desk()
     ids = desk.ids()
-    _ = count_tries(
+    hold_up(
+      :at_first_row,
       () => expect conflict(sign_naming(desk.rita, desk.path, ids)) == "safeguards_differ",
       () => expect desk.correct(0, "TBD").status() == 200,
     )
@@ -236,7 +237,8 @@ test "a correction is refused if the analysis is signed while it's being saved" 
   with_server(() => {
     desk = new_desk()
     (ids, before) = (desk.ids(), desk.listed())
-    _ = count_tries(
+    hold_up(
+      :at_first_row,
       () => expect conflict(correct(desk.rita, desk.path, ids[0], "TBD")) == "not_open",
       () => expect sign_naming(desk.sam, desk.path, ids).status() == 201,
     )

@@ -7,22 +7,14 @@ import server/test_db
 import ./database
 import ./drawings { all_of, fault }
 import ./helpers {
-  admin, analyze, correct, draw, draw_tree, new_engineer, new_reviewer, post_signature, put_cause,
-  retitle, safeguard, safeguard_with, status_of, test_keys, with_server, with_token,
+  admin, analyze, correct, draw, draw_tree, execute, insert_signature, new_engineer, new_reviewer,
+  post_signature, put_cause, retitle, safeguard, safeguard_with, status_of, test_keys, with_server,
+  with_token,
 }
 import ./main
 
 with scenarios
 with Keys, keys.KeyChecks = test_keys()
-
-const sign_first: Sql =
-  "insert into signature (analysis_id, signer_id, statement) values (1, 3, 'Fine')"
-
-fn execute(statement: Sql) {
-  with db.Pool = db.new_pool(), db.Db = test_db.of_scene() {
-    db.transaction(tx => tx.execute(db.unchecked(statement)))
-  }
-}
 
 fn expect_refused(rule: Str, statement: Sql) {
   execute(statement) catch e {
@@ -38,11 +30,11 @@ test "the database refuses a signature over a bare single fault, or over older l
     (ann, rita) = (new_engineer("ann"), new_reviewer("rita"))
     draw_tree(ann, [fault("fire")])
     path = analyze(rita, "fire")
-    expect_refused("signed_singles_are_addressed", sign_first)
+    expect_refused("signed_singles_are_addressed", insert_signature(1))
 
     expect safeguard(rita, path, "fire").status() == 201
     expect retitle(ann, 1, "fire").status() == 200
-    expect_refused("signed_logic_is_current", sign_first)
+    expect_refused("signed_logic_is_current", insert_signature(1))
     expect_refused("revision_never_falls", "update cause set revision = 1")
   })
 }
@@ -53,10 +45,10 @@ test "the database refuses a signature while a single fault has only defeated sa
     draw_tree(ann, [fault("ram"), fault("fire")])
     path = analyze(rita, "fire")
     expect safeguard_with(rita, path, "fire", "fire").status() == 201
-    expect_refused("signed_singles_are_addressed_undefeated", sign_first)
+    expect_refused("signed_singles_are_addressed_undefeated", insert_signature(1))
 
     expect safeguard_with(rita, path, "fire", "ram").status() == 201
-    execute(sign_first)
+    execute(insert_signature(1))
   })
 }
 
@@ -66,14 +58,14 @@ test "the database refuses a signature over a support that's out of date, or isn
     draw_tree(ann, [fault("stray"), fault("ram"), all_of("monitor", ["ram"]), fault("fire")])
     expect safeguard_with(rita, analyze(rita, "fire"), "fire", "monitor").status() == 201
     execute("delete from support where code = 'ram'")
-    expect_refused("signed_supports_are_whole", sign_first)
+    expect_refused("signed_supports_are_whole", insert_signature(1))
 
     execute("insert into support values (1, 'ram', 1), (1, 'stray', 1)")
-    expect_refused("signed_supports_are_whole", sign_first)
+    expect_refused("signed_supports_are_whole", insert_signature(1))
 
     execute("delete from support where code = 'stray'")
     expect put_cause(ann, 1, all_of("ram", ["fire"])).status() == 200
-    expect_refused("signed_logic_is_current", sign_first)
+    expect_refused("signed_logic_is_current", insert_signature(1))
   })
 }
 
@@ -83,10 +75,10 @@ test "the database refuses a signature once a later analysis of that tree has on
     draw_tree(ann, [fault("a"), fault("b"), all_of("top", ["a", "b"])])
     draw_tree(ann, [all_of("other", ["a", "b"])])
     for event in ["top", "top", "top", "other"] { _ = analyze(rita, event) }
-    execute("insert into signature values (4, 3, now(), 'Another tree')")
-    execute("insert into signature values (2, 3, now(), 'The later one is unsigned')")
-    expect_refused("signed_is_latest", sign_first)
-    execute("insert into signature values (3, 3, now(), 'Later still')")
+    execute(insert_signature(4))  // It's of another tree.
+    execute(insert_signature(2))  // The later one is unsigned.
+    expect_refused("signed_is_latest", insert_signature(1))
+    execute(insert_signature(3))
   })
 }
 
@@ -156,15 +148,15 @@ test "the database refuses a signature unless the findings are those of the whol
   with_server(() => {
     draw_pair_and_stray()
     execute("insert into analysis values (1, 'top', 2, now(), 0, 0, 0)")
-    expect_refused("signed_tree_is_whole", sign_first)
+    expect_refused("signed_tree_is_whole", insert_signature(1))
 
     execute(`insert into finding values (1, 2, 'top', 1, false, '{}', '{}')`)
     execute(`insert into finding values (1, 0, 'a', 1, false, '{}', '{}')`)
-    expect_refused("signed_tree_is_whole", sign_first)
+    expect_refused("signed_tree_is_whole", insert_signature(1))
 
     execute(`insert into finding values (1, 1, 'b', 1, false, '{}', '{}')`)
     execute(`insert into finding values (1, 3, 'stray', 1, false, '{}', '{}')`)
-    expect_refused("signed_tree_is_whole", sign_first)
+    expect_refused("signed_tree_is_whole", insert_signature(1))
   })
 }
 
@@ -181,10 +173,10 @@ test "the database refuses a signature unless the counts are those of the findin
     execute(`insert into finding select id, 2, 'top', 1, false, '{}', '{}' from analysis`)
 
     rule = "signed_counts_are_right"
-    expect_refused(rule, "insert into signature values (1, 3, now(), 'A single too many')")
-    expect_refused(rule, "insert into signature values (2, 3, now(), 'A pair too few')")
-    expect_refused(rule, "insert into signature values (3, 3, now(), 'A weak point too many')")
-    execute("insert into signature values (4, 3, now(), 'Right')")
+    expect_refused(rule, insert_signature(1))  // a single too many
+    expect_refused(rule, insert_signature(2))  // a pair too few
+    expect_refused(rule, insert_signature(3))  // a weak point too many
+    execute(insert_signature(4))
   })
 }
 
@@ -201,9 +193,13 @@ test "the database refuses to store a token for account 1" {
 
 // ## Databases that older builds wrote
 
-// The server starts on a database that had these rows, and the migrations before signed_is_latest.
-fn with_upgrade(rows: Sql, scene: fn()) {
-  test_db.run(main.main, database.Migrations.steps[..30], inserts: [rows], scene)
+// The server starts on a database that has these rows, and is from just before the first migration
+// that mentions `before`.
+fn with_upgrade(before: Str, rows: Sql, scene: fn()) {
+  steps = database.Migrations.steps
+  first_missing = steps.find_where(step => step.statement().with_placeholders().contains(before))
+    else panic("no migration mentions {before}")
+  test_db.run(main.main, steps[..first_missing], inserts: [rows], scene)
 }
 
 // Of four analyses of one tree, the third was signed, and then the second. Each has two safeguards.
@@ -224,7 +220,7 @@ const signed_out_of_order: Sql = `
   `
 
 test "stored signatures stay as they are, and outdate the unsigned analyses before them" {
-  with_upgrade(signed_out_of_order, () => {
+  with_upgrade(before: "signed_is_latest", signed_out_of_order, () => {
     statuses = [1, 2, 3, 4].map(id => status_of(admin(), "/analyses/{id}"))
     expect statuses == ["outdated", "superseded", "signed", "open"]
     expect admin().get("/analyses/2").text_at("statement") == "A correction"
@@ -233,7 +229,7 @@ test "stored signatures stay as they are, and outdate the unsigned analyses befo
 }
 
 test "a stored safeguard has no support, isn't defeated, and still addresses its fault" {
-  with_upgrade(signed_out_of_order, () => {
+  with_upgrade(before: "signed_is_latest", signed_out_of_order, () => {
     stored = admin().get("/analyses/4/safeguards")
     expect stored.json_at("items.0.is_defeated") == "false" and not stored.contains("fails_with")
     path = "/analyses/4/safeguards/{stored.int_at("items.0.id")}"
@@ -246,7 +242,7 @@ test "a stored safeguard has no support, isn't defeated, and still addresses its
 }
 
 test "a stored safeguard can be corrected, and keeps its place" {
-  with_upgrade(signed_out_of_order, () => {
+  with_upgrade(before: "signed_is_latest", signed_out_of_order, () => {
     (sam, path) = (new_reviewer("sam"), "/analyses/4")
     stored = sam.get("{path}/safeguards")
     reply = correct(sam, path, stored.int_at("items.0.id"), "A 2 A fuse")
@@ -262,7 +258,7 @@ test "a token that an older build issued for account 1 stops working, and no oth
       update account set token_hash = sha256(('the old token of account ' || id)::bytea);
     end $$
     """
-  with_upgrade(tokens, () => {
+  with_upgrade(before: "signed_is_latest", tokens, () => {
     expect with_token("max", "the old token of account 2").get("/accounts").status() == 200
     expect with_token("leak", "the old token of account 1").get("/accounts").status() == 401
   })
@@ -305,7 +301,7 @@ fn backups(analysis: Str, fault: Str) -> Text {
 }
 
 test "a stored analysis keeps its weak points and backups, and a new one has the grouped ones too" {
-  test_db.run(main.main, database.Migrations.steps[..41], inserts: [grouped_backups], () => {
+  with_upgrade(before: "weak_point_rule", grouped_backups, () => {
     pin =
       `[{"branch":"drop","backups":["group","main"]},{"branch":"group","backups":["pin","spare"]}]`
     stored = admin().get("/analyses/1")

@@ -158,6 +158,28 @@ pub fn analyze_and_sign(reviewer: TestClient, event: Str) -> Text {
   path
 }
 
+// ## Statements that no route sends
+
+// Sends the statement to the server's database, in a transaction of its own.
+pub fn execute(statement: Sql, is_serializable: Bool = true) {
+  with db.Pool = db.new_pool(), db.Db = test_db.of_scene() {
+    if is_serializable {
+      db.transaction(tx => tx.execute(db.unchecked(statement)))
+    } else {
+      db.read_committed(tx => tx.execute(db.unchecked(statement)))
+    }
+  }
+}
+
+pub fn insert_signature(analysis_id: Int, signer_id: Int = 3) -> Sql {
+  """
+    insert into signature (analysis_id, signer_id, statement)
+    values ({analysis_id}, {signer_id}, 'Fine')
+    """
+}
+
+// ## Writes that overlap
+
 // Runs both at the same moment, in either order.
 pub fn race(first: concurrent fn() -> Reply, second: concurrent fn() -> Reply) -> (Reply, Reply) {
   at = each(0, 1)
@@ -166,40 +188,50 @@ pub fn race(first: concurrent fn() -> Reply, second: concurrent fn() -> Reply) -
   (copy replies[at], copy replies[1 - at])
 }
 
-// A write by account 2 or 3 stops at its first row, which names them, until `meanwhile` is done.
-// Returns how many times it was tried.
-pub fn count_tries(held_up: concurrent fn(), meanwhile: fn()) -> Int {
-  hold_up(count_rows, "select from account where id in (2, 3) for update", held_up, meanwhile)
+// Where a write is made to wait.
+pub type Stop =
+  | at_first_row    // Any write by account 2 or 3 waits at its first row, which names them.
+  | before_writing  // Any reviewer's write waits sooner, when it has read but has written nothing.
+
+// Makes `write` wait at `stop` until `meanwhile` is done.
+pub fn hold_up(stop: Stop, write: concurrent fn(), meanwhile: fn()) {
+  // A write that never got to the stop would overlap nothing.
+  expect count_tries(stop, write, meanwhile) > 0
 }
 
-// The same, for any reviewer's write. It stops sooner, when it has read but has written nothing.
-pub fn count_review_tries(held_up: concurrent fn(), meanwhile: fn()) -> Int {
-  hold_up(
-    count_reviews,
-    "lock table support, safeguard, signature in share mode",
-    held_up,
-    meanwhile,
-  )
+// The same, but it returns how many times the write was tried.
+pub fn count_tries(stop: Stop, write: concurrent fn(), meanwhile: fn()) -> Int {
+  match stop {
+    :at_first_row => {
+      execute(count_rows)
+      behind_locks(["select from account where id in (2, 3) for update"], write, meanwhile)
+    }
+    :before_writing => {
+      execute(count_reviews)
+      behind_locks(["lock table support, safeguard, signature in share mode"], write, meanwhile)
+    }
+  }
+
+  test_db.rows("select last_value from tries where is_called")[0][0]?.to_int()
+    else panic("it's a number")
 }
 
-fn hold_up(counter: Sql, lock: Sql, held_up: concurrent fn(), meanwhile: fn()) -> Int {
+// Starts `write` while another transaction holds the locks that `statements` take. That one commits
+// once the write has had time to wait for it, and `meanwhile` is done.
+pub fn behind_locks(statements: [Sql], write: concurrent fn(), meanwhile: fn()) {
   with db.Pool = db.new_pool(), db.Db = test_db.of_scene() {
-    db.transaction(tx => tx.execute(db.unchecked(counter)))
     _ = tasks.all(
       () => db.transaction_no_retry(tx => {
-        _ = tx.execute_and_count(db.unchecked(lock))
+        for statement in statements { _ = tx.execute_and_count(db.unchecked(statement)) }
         _ = tasks.sleep(1s)
         meanwhile()
       }),
       () => {
         _ = tasks.sleep(500ms)
-        held_up()
+        write()
       },
     )
   }
-
-  test_db.rows("select last_value from tries where is_called")[0][0]?.to_int()
-    else panic("it's a number")
 }
 
 // A sequence also counts the rows that are rolled back.

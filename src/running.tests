@@ -1,13 +1,12 @@
 // A large analysis takes seconds to save. If it conflicted with other writes, it would lose every
 // time on a busy server, or they would. So these tests hold up one write while another is made.
 import keys
-import server/db
 import server/scenarios { TestClient }
-import server/test_db
 import ./drawings { all_of, any_of, fault }
 import ./helpers {
-  admin, analyze, analyze_and_sign, count_tries, draw_tree, new_engineer, new_reviewer, post_cause,
-  post_signature, put_cause, safeguard, test_keys, with_server,
+  admin, analyze, analyze_and_sign, count_tries, draw_tree, execute, hold_up, insert_signature,
+  new_engineer, new_reviewer, post_cause, post_signature, put_cause, safeguard, test_keys,
+  with_server,
 }
 
 with scenarios
@@ -43,7 +42,7 @@ test "an analysis is saved at its first try, whatever is written meanwhile" {
   write = each(Write.all)
   with_server(() => {
     (held, free) = set_up()
-    expect count_tries(() => held.write(:run), () => free.write(write)) == 1
+    expect count_tries(:at_first_row, () => held.write(:run), () => free.write(write)) == 1
   })
 }
 
@@ -51,14 +50,15 @@ test "any write is saved at its first try, though an analysis is saved meanwhile
   write = each(Write.all)
   with_server(() => {
     (held, free) = set_up()
-    expect count_tries(() => held.write(write), () => free.write(:run)) == 1
+    expect count_tries(:at_first_row, () => held.write(write), () => free.write(:run)) == 1
   })
 }
 
 test "an edit reports an analysis that was both run and signed while the edit was under way" {
   with_server(() => {
     (held, free) = set_up()
-    _ = count_tries(
+    hold_up(
+      :at_first_row,
       () => expect put_cause(held.engineer, 1, any_of("top", ["a"])).json_at("reopened") == "[2]",
       () => expect analyze_and_sign(free.reviewer, "top") == "/analyses/2",
     )
@@ -69,15 +69,10 @@ test "an edit reports an analysis that was both run and signed while the edit wa
 test "an edit reports a signature that overlaps it, even one that isn't serializable" {
   with_server(() => {
     (held, _) = set_up()
-    _ = count_tries(
+    hold_up(
+      :at_first_row,
       () => expect put_cause(held.engineer, 1, any_of("top", ["a"])).json_at("reopened") == "[1]",
-      () => {
-        with db.Pool = db.new_pool(), db.Db = test_db.of_scene() {
-          db.read_committed(tx => {
-            tx.execute(db.unchecked("insert into signature values (1, 5, now(), 'Fine')"))
-          })
-        }
-      },
+      () => execute(insert_signature(1, signer_id: 5), is_serializable: false),
     )
   })
 }

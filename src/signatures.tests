@@ -1,11 +1,9 @@
 import keys
-import server/db
 import server/scenarios
-import server/test_db
 import ./drawings { all_of, any_of, brakes, fault }
 import ./helpers {
-  admin, analyze, conflict, copy_from, count_tries, draw_tree, new_engineer, new_reviewer,
-  post_signature, race, safeguard, sign_naming, status_of, test_keys, with_server,
+  admin, analyze, conflict, copy_from, draw_tree, execute, hold_up, insert_signature, new_engineer,
+  new_reviewer, post_signature, race, safeguard, sign_naming, status_of, test_keys, with_server,
 }
 
 with scenarios
@@ -191,7 +189,8 @@ test "a signature is refused if the safeguards change while it's being saved" {
     (other, path) = (analyze(ann, "arm-drops"), analyze(ann, "arm-drops"))
     ids = ["power", "pad-worn"].map(code => safeguard(sam, path, code).int_at("id"))
     expect safeguard(sam, other, "coil-open").status() == 201
-    _ = count_tries(
+    hold_up(
+      :at_first_row,
       () => expect conflict(sign_naming(rita, path, ids)) == "safeguards_differ",
       () => match change {
         "attach" => expect safeguard(sam, path, "coil-open").status() == 201
@@ -210,16 +209,13 @@ test "a signature is refused if a later analysis is signed while it's being save
     (ann, rita, sam) = (new_engineer("ann"), new_reviewer("rita"), new_reviewer("sam"))
     draw_tree(ann, [fault("a"), fault("b"), all_of("top", ["a", "b"])])
     (earlier, _) = (analyze(ann, "top"), analyze(ann, "top"))
-    _ = count_tries(
+    hold_up(
+      :at_first_row,
       () => expect conflict(post_signature(rita, earlier)) == "not_open",
       () => if is_by_route {
         expect post_signature(sam, "/analyses/2").status() == 201
       } else {
-        with db.Pool = db.new_pool(), db.Db = test_db.of_scene() {
-          db.read_committed(tx => {
-            tx.execute(db.unchecked("insert into signature values (2, 4, now(), 'Fine')"))
-          })
-        }
+        execute(insert_signature(2, signer_id: 4), is_serializable: false)
       },
     )
   })

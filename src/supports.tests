@@ -1,11 +1,9 @@
 import keys
 import tasks
-import server/db
 import server/scenarios { Reply, TestClient }
-import server/test_db
 import ./drawings { all_of, any_of, fault }
 import ./helpers {
-  analyze, column, conflict, copy_from, count_review_tries, count_tries, draw, draw_tree,
+  analyze, column, conflict, copy_from, draw, draw_tree, execute, hold_up, insert_signature,
   new_engineer, new_reviewer, post_signature, put_cause, race, retitle, safeguard, safeguard_ids,
   safeguard_with, sign_naming, status_of, test_keys, with_server,
 }
@@ -311,7 +309,8 @@ test "a copy whose support is edited while it's being saved has the old one, and
     first = new_robot()
     expect first.attach("mains", "supply").status() == 201
     second = first.rerun()
-    _ = count_review_tries(
+    hold_up(
+      :before_writing,
       () => expect copy_from(second.rita, second.path, 1).int_at("copied") == 1,
       () => expect first.rewire().status() == 200,
     )
@@ -336,7 +335,8 @@ test "a signature is refused if a support is edited while it's being saved" {
   with_server(() => {
     robot = new_robot()
     ids = robot.attach_four()
-    _ = count_tries(
+    hold_up(
+      :at_first_row,
       () => expect conflict(sign_naming(robot.rita, robot.path, ids)) == "not_open",
       () => expect robot.rewire().json_at("reopened") == "[]",
     )
@@ -348,15 +348,10 @@ test "an edit to a support reports a signature that overlaps it, even one that i
   with_server(() => {
     robot = new_robot()
     _ = robot.attach_four()
-    _ = count_tries(
+    hold_up(
+      :at_first_row,
       () => expect retitle(robot.ann, 1, "ram").json_at("reopened") == "[1]",
-      () => {
-        with db.Pool = db.new_pool(), db.Db = test_db.of_scene() {
-          db.read_committed(tx => {
-            tx.execute(db.unchecked("insert into signature values (1, 4, now(), 'Fine')"))
-          })
-        }
-      },
+      () => execute(insert_signature(1, signer_id: 4), is_serializable: false),
     )
   })
 }

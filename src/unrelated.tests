@@ -4,9 +4,8 @@ import keys
 import server/scenarios { TestClient }
 import ./drawings { any_of, fault }
 import ./helpers {
-  admin, analyze, copy_from, correct, count_review_tries, count_tries, draw, draw_tree,
-  new_engineer, new_reviewer, post_cause, put_cause, retitle, safeguard_with, sign_naming,
-  test_keys, with_server,
+  admin, analyze, copy_from, correct, count_tries, draw, draw_tree, new_engineer, new_reviewer,
+  post_cause, put_cause, retitle, safeguard_with, sign_naming, test_keys, with_server,
 }
 
 with scenarios
@@ -52,7 +51,7 @@ test "a reviewer's write is saved at its first try, though an unrelated cause is
   (held, other) = (each(ReviewWrite.all), each(CatalogWrite.all))
   with_server(() => {
     desk = new_desk()
-    expect count_review_tries(() => review(desk.rita, held), () => desk.write(other)) == 1
+    expect count_tries(:before_writing, () => review(desk.rita, held), () => desk.write(other)) == 1
   })
 }
 
@@ -60,6 +59,6 @@ test "an unrelated cause is saved at its first try, though a reviewer writes mea
   (held, other) = (each(CatalogWrite.add, :retitle, :redraw), each(ReviewWrite.all))
   with_server(() => {
     (desk, sam) = (new_desk(), new_reviewer("sam"))
-    expect count_tries(() => desk.write(held), () => review(sam, other)) == 1
+    expect count_tries(:at_first_row, () => desk.write(held), () => review(sam, other)) == 1
   })
 }
