@@ -368,6 +368,8 @@ test "if an edit races two safeguards, each is judged on the support that it sho
     expect replies[editor].status() == 200
     is_open = status_of(robot.ann, robot.path) == "open"
     for reply in replies[..editor] + replies[editor + 1..] {
+      // One safeguard may keep the old support, and so outdate the analysis before the other is
+      // saved. These runs may never take that order, so the next test forces it.
       if not is_open and reply.status() == 409 {
         expect conflict(reply) == "not_open"
         continue
@@ -377,5 +379,33 @@ test "if an edit races two safeguards, each is judged on the support that it sho
       expect (is_open, reply.json_at("is_defeated"), kinds[2]) is (true, "true", "any_of")
         | (false, "false", "all_of")
     }
+  })
+}
+
+test "a safeguard that read the new support is refused if another has just kept the old one" {
+  with_server(() => {
+    robot = new_robot()
+    hold_up(
+      :at_first_row,
+      () => {
+        _ = tasks.all(
+          () => expect robot.attach("mains", "supply").json_at("is_defeated") == "false",
+          () => {
+            _ = tasks.sleep(100ms)
+            expect robot.rewire().status() == 200
+            expect conflict(robot.attach("mains", "supply")) == "not_open"
+          },
+        )
+      },
+      // By now the edit is saved, and neither safeguard is.
+      () => {
+        expect robot.ann.get("/causes/supply").int_at("revision") == 2
+        expect status_of(robot.ann, robot.path) == "open"
+      },
+    )
+    expect status_of(robot.ann, robot.path) == "outdated"
+    [id] = safeguard_ids(robot.rita, robot.path) else panic("just one was saved")
+    expect column(robot.ann, "{robot.path}/safeguards/{id}/causes", "kind")
+      == ["fault", "fault", "all_of"]
   })
 }
