@@ -2,10 +2,10 @@
 import keys
 import tasks
 import server/scenarios { TestClient }
-import ./drawings { all_of, any_of, fault }
+import ./drawings { all_of, any_of, fault, grouped_brakes }
 import ./helpers {
-  admin, analyze, analyze_and_sign, behind_locks, conflict, draw, draw_tree, insert_signature,
-  new_engineer, new_reviewer, post_cause, put_cause, race, test_keys, with_server,
+  admin, analyze, analyze_and_sign, behind_locks, column, conflict, draw, draw_tree,
+  insert_signature, new_engineer, new_reviewer, post_cause, put_cause, race, test_keys, with_server,
 }
 
 with scenarios
@@ -96,5 +96,26 @@ test "a key that wrote to the catalog can't be used for another write, and a ref
     expect keyed_write(ann, "add").status() == 201
     expect conflict(keyed_write(ann, "edit")) == "key_reused"
     expect conflict(keyed.post("/trees", `{"event":"a"}`)) == "key_reused"
+  })
+}
+
+test "a key that wrote to the catalog can still run an analysis, and each repeat gets its own reply" {
+  with_server(() => {
+    ann = new_engineer("ann")
+    draw_tree(ann, grouped_brakes())
+    _ = analyze(ann, "drop")
+    keyed = ann.with_header("idempotency-key", "k")
+    (added, analyzed) = (post_cause(keyed, fault("latch")), keyed.post("/trees/drop/analyses", ""))
+    expect added.status() == 201 and analyzed.status() == 201
+
+    for (first, again) in [
+      (added, post_cause(keyed, fault("latch"))),
+      (analyzed, keyed.post("/trees/drop/analyses", "")),
+    ] {
+      expect again.status() == 201 and again.body == first.body
+    }
+
+    expect column(ann, "/analyses?event=drop", "id") == ["2", "1"]
+    expect conflict(keyed.post("/trees", `{"event":"main"}`)) == "key_reused"
   })
 }

@@ -29,6 +29,12 @@ pub fn brake_parts() -> List<Definition> {
     + [any_of("main", ["pad", "power"]), any_of("spare", ["coil", "power"])]
 }
 
+// The same two brakes, with the spare grouped with a pin. The event is "drop".
+pub fn grouped_brakes() -> List<Definition> {
+  brake_parts().filter(part => part.code != "latch")
+    + [all_of("group", ["pin", "spare"]), all_of("drop", ["group", "main"])]
+}
+
 // A recipe for a branch. Each pick chooses among the causes that come before it.
 pub data Sketch { is_all_of: Bool, first_pick: u8, more_picks: Picks }
 pub type Picks = List<u8> where it.size <= 3

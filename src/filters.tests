@@ -3,7 +3,8 @@ import keys
 import server/scenarios { Reply, TestClient }
 import ./drawings { all_of, any_of, brake_parts, fault }
 import ./helpers {
-  analyze, draw, draw_tree, new_engineer, new_team, put_cause, test_keys, with_server,
+  analyze, draw, draw_tree, new_engineer, new_reviewer, new_team, put_cause, safeguard, test_keys,
+  with_server,
 }
 
 with scenarios
@@ -47,6 +48,23 @@ test "a mistyped filter is refused, and a good one that matches nothing isn't" {
     ] {
       reply = ann.get(path)
       expect reply.status() == 200 and reply.json_at("items") == "[]"
+    }
+  })
+}
+
+test "a filter with an empty value, or with a name that no filter has, filters nothing" {
+  with_server(() => {
+    ann = set_up()
+    expect safeguard(new_reviewer("rita"), "/analyses/1", "pin").status() == 201
+    for (list, query) in [
+      ("/analyses", "cause=&event=&status="),
+      ("/analyses", "caus=powr"),
+      ("/causes", "team_id=&kind="),
+      ("/analyses/1/safeguards", "fault="),
+    ] {
+      reply = ann.get("{list}?{query}")
+      expect reply.status() == 200 and reply.int_at("items.size") > 0
+      expect reply.json_at("items") == ann.get(list).json_at("items")
     }
   })
 }

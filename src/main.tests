@@ -124,6 +124,22 @@ test "every field takes words in any script, even beside characters that can't b
   })
 }
 
+test "the limits on a name and a title count characters, and not bytes" {
+  with_server(() => {
+    ann = new_engineer("ann")
+    draw(ann, [fault("pad")])
+    for (size, status) in [(100, 201), (101, 400)] {
+      reply = admin().post("/teams", json.object().put("name", "\u{e9}".repeat(size)).finish())
+      expect reply.status() == status
+      if status == 400 { expect reply.text_at("field") == "name" }
+    }
+
+    expect put_title(ann, 1, "pad", "\u{e9}".repeat(500)).status() == 200
+    refused = put_title(ann, 2, "pad", "\u{e9}".repeat(501))
+    expect refused.status() == 400 and refused.text_at("field") == "title"
+  })
+}
+
 test "whatever is between its letters, a text is saved or is refused with its field's name" {
   set_time_limit(120s)
   with_server(() => {

@@ -1,10 +1,10 @@
 import keys
 import tasks
 import server/scenarios
-import ./drawings { all_of, any_of, brake_parts, brakes, fault }
+import ./drawings { all_of, any_of, brake_parts, brakes, fault, grouped_brakes }
 import ./helpers {
   admin, analyze, copy_from, draw, draw_tree, new_engineer, new_reviewer, put_cause, race, retitle,
-  safeguard, sign_naming, test_keys, with_server,
+  safeguard, safeguard_ids, sign_naming, test_keys, with_server,
 }
 
 with scenarios
@@ -95,6 +95,38 @@ test "a copy says which safeguards it left out, and why" {
     again = copy_from(rita, b, 1)
     expect again.int_at("copied") == 0 and again.json_at("left_out") == "[{g3},{g4}]"
     expect copy_from(rita, analyze(rita, "drop"), 2).body == `{"copied":2,"left_out":[]}`
+  })
+}
+
+test "those that are left out are in the source's order, which a correction doesn't change" {
+  with_server(() => {
+    (ann, rita) = (new_engineer("ann"), new_reviewer("rita"))
+    draw_tree(ann, grouped_brakes())
+    a = analyze(rita, "drop")
+    expect ["pad", "coil"].map(code => safeguard(rita, a, code).int_at("id")) == [1, 2]
+    expect helpers.correct(rita, a, 1, "A thicker pad").int_at("id") == 3
+    for code in ["pad", "coil"] { expect retitle(ann, 1, code).status() == 200 }
+
+    g2 = `{"id":2,"fault":"coil","reason":"fault_edited"}`
+    g3 = `{"id":3,"fault":"pad","reason":"fault_edited"}`
+    reply = copy_from(rita, analyze(rita, "drop"), 1)
+    expect reply.int_at("copied") == 0 and reply.json_at("left_out") == "[{g3},{g2}]"
+  })
+}
+
+test "a copy takes both of two identical safeguards, but either one counts as both being there" {
+  with_server(() => {
+    (ann, rita) = (new_engineer("ann"), new_reviewer("rita"))
+    draw_tree(ann, grouped_brakes())
+    (a, b) = (analyze(rita, "drop"), analyze(rita, "drop"))
+    for _ in 0..2 {
+      expect rita.post("{a}/safeguards", `{"fault":"pin","description":"A fuse"}`).status() == 201
+    }
+
+    expect copy_from(rita, b, 1).body == `{"copied":2,"left_out":[]}`
+    expect rita.delete("{b}/safeguards/{safeguard_ids(rita, b)[0]}").status() == 204
+    expect copy_from(rita, b, 1).body == `{"copied":0,"left_out":[]}`
+    expect safeguard_ids(rita, b).size == 1
   })
 }
 

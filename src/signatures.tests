@@ -1,9 +1,10 @@
 import keys
 import server/scenarios
-import ./drawings { all_of, any_of, brakes, fault }
+import ./drawings { all_of, any_of, brakes, fault, grouped_brakes }
 import ./helpers {
   admin, analyze, conflict, copy_from, draw_tree, execute, hold_up, insert_signature, new_engineer,
-  new_reviewer, post_signature, race, safeguard, sign_naming, status_of, test_keys, with_server,
+  new_reviewer, post_signature, race, retitle, safeguard, sign_naming, status_of, test_keys,
+  with_server,
 }
 
 with scenarios
@@ -104,6 +105,34 @@ test "a signature names every safeguard of its analysis and no other, in any ord
     }
 
     expect sign_naming(rita, path, [g2, g1, g2]).status() == 201
+  })
+}
+
+test "the largest number of 64 bits is taken for an id, and the next isn't" {
+  with_server(() => {
+    (ann, rita) = (new_engineer("ann"), new_reviewer("rita"))
+    draw_tree(ann, grouped_brakes())
+    path = analyze(rita, "drop")
+    expect conflict(sign_naming(rita, path, [9223372036854775807])) == "safeguards_differ"
+    too_large = `{"statement":"Fine","safeguard_ids":[9223372036854775808]}`
+    expect rita.post("{path}/signature", too_large).status() == 400
+    expect status_of(ann, path) == "open"
+  })
+}
+
+test "a repeated signature gets the first reply, though the analysis has since been reopened" {
+  with_server(() => {
+    (ann, rita) = (new_engineer("ann"), new_reviewer("rita"))
+    draw_tree(ann, grouped_brakes())
+    (path, keyed) = (analyze(rita, "drop"), rita.with_header("idempotency-key", "k"))
+    first = post_signature(keyed, path)
+    expect first.status() == 201 and first.text_at("status") == "signed"
+    expect retitle(ann, 1, "pad").json_at("reopened") == "[1]"
+
+    again = post_signature(keyed, path)
+    expect again.status() == 201 and again.body == first.body
+    expect status_of(ann, path) == "reopened"
+    expect conflict(post_signature(rita, path)) == "not_open"
   })
 }
 

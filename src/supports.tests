@@ -1,7 +1,7 @@
 import keys
 import tasks
 import server/scenarios { Reply, TestClient }
-import ./drawings { all_of, any_of, fault }
+import ./drawings { all_of, any_of, fault, grouped_brakes }
 import ./helpers {
   analyze, column, conflict, copy_from, draw, draw_tree, execute, hold_up, insert_signature,
   new_engineer, new_reviewer, post_signature, put_cause, race, retitle, safeguard, safeguard_ids,
@@ -90,6 +90,21 @@ test "a safeguard may fail with any cause, inside or outside the tree" {
 
     expect retitle(robot.ann, 1, "fet").status() == 200
     expect conflict(robot.attach("fet", "nothing")) == "not_open"
+  })
+}
+
+test "a weak point of a branch doesn't defeat a safeguard that fails with that branch" {
+  with_server(() => {
+    (ann, rita) = (new_engineer("ann"), new_reviewer("rita"))
+    draw_tree(ann, grouped_brakes())
+    path = analyze(rita, "drop")
+    expect column(ann, "{path}/weak-points", "fault") == ["power"]
+    expect column(ann, "{path}/weak-points", "branches") == [`["drop"]`]
+
+    ids = ["drop", "main"].map(code => safeguard_with(rita, path, "power", code).int_at("id"))
+    expect column(ann, "{path}/safeguards", "is_defeated") == ["false", "true"]
+    expect ids.map(id => column(ann, "{path}/safeguards/{id}/second-faults", "fault"))
+      == [["pin"], []]
   })
 }
 
