@@ -65,6 +65,7 @@ pub Migrations is db.Schema {
     // An analysis has a row for each cause of its tree, with the revision that it was made from.
     // `partners` and `defeated_branches` hold the positions of other rows of the same analysis. Two
     // channels of n faults make n * n pairs, which would be too many to give each a row.
+    // `defeated_branches` is an old name for a fault's weak branches (see `Found` in running.stet).
     db.step(
       "create_analysis",
       """

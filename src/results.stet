@@ -26,14 +26,14 @@ data Result is Row {
   cause: Revision,
   is_single: Bool,
   partners: List<Int>,
-  defeated_branches: List<Int>,
+  weak_branches: List<Int>,
 }
 
 // Fails with 404 if there's no such analysis.
 fn results_of(edit tx: Tx, id: Int) -> sql.Rows<Result> {
   analyses.check_exists(edit tx, id)
   """
-    select cause_revision.*, is_single, partners, defeated_branches
+    select cause_revision.*, is_single, partners, defeated_branches as weak_branches
     from {access.findings()} join {access.revisions()} using (code, revision)
     where analysis_id = {id}
     """
@@ -83,37 +83,38 @@ fn list_pairs(_: SignedIn<Text>, edit tx: Tx, id: Int, paging: Paging) -> Page<P
 data WeakPoint is Json { fault: Text, title: Text, is_single: Bool, branches: List<Text> }
 
 fn list_weak_points(_: SignedIn<Text>, edit tx: Tx, id: Int, paging: Paging) -> Page<WeakPoint> {
-  rows = results_of(edit tx, id).where("cardinality(defeated_branches) > 0")
+  rows = results_of(edit tx, id).where("cardinality(weak_branches) > 0")
   page = tx.page<Result>(rows, "code", paging.page())
   codes = codes_of(edit tx, id)
   items = page.items.map(each => WeakPoint {
     fault: each.cause.code,
     title: each.cause.title,
     is_single: each.is_single,
-    branches: each.defeated_branches.map(at => copy codes[at]).sorted(),
+    branches: each.weak_branches.map(at => copy codes[at]).sorted(),
   })
 
   Page { items, next: page.next }
 }
 
-data Defeat is Json { branch: Text, backups: List<Text> }
-data Defeats is Json { fault: Text, branches: List<Defeat> }
+data WeakBranch is Json { branch: Text, backups: List<Text> }
+data WeakPointInFull is Json { fault: Text, branches: List<WeakBranch> }
 
 data Basis is Row { id: Int, event: Text, weak_point_rule: weak_points.Rule }
 
 // The backups that each fault weakens could be far more than the tree itself, so they aren't
 // stored. They're worked out again from the analysis's revisions, by the rule that it was made by.
-fn show_weak_point(_: SignedIn<Text>, edit tx: Tx, id: Int, fault: Code) -> Defeats {
+fn show_weak_point(_: SignedIn<Text>, edit tx: Tx, id: Int, fault: Code) -> WeakPointInFull {
   analysis = error.found(tx.find<Basis>(access.analyses(), id))
   rows = results_of(edit tx, id)
   drawn = tx.all<Drawn>("select code, revision, kind, inputs from {rows} result")
   tree = running.logic_of(analysis.event, drawn)
   position = error.found(tree.causes.find_where(cause => cause.code == fault))
-  branches = weak_points.defeats_by(tree, position, analysis.weak_point_rule).map(defeat => Defeat {
-    branch: tree.causes[defeat.branch].code,
-    backups: defeat.backups.map(at => copy tree.causes[at].code),
-  })
+  branches = weak_points.weak_branches_of(tree, position, analysis.weak_point_rule)
+    .map(weak => WeakBranch {
+      branch: tree.causes[weak.branch].code,
+      backups: weak.backups.map(at => copy tree.causes[at].code),
+    })
 
   if branches.is_empty() { fail error.not_found() }
-  Defeats { fault, branches: branches.sorted_by(defeat => defeat.branch[..]) }
+  WeakPointInFull { fault, branches: branches.sorted_by(weak => weak.branch[..]) }
 }

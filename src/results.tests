@@ -70,16 +70,18 @@ fn is_weakened(drawn: [Definition], code: Str, by: Str) -> Bool {
     or (cause.kind == :all_of and cause.inputs.any(input => is_weakened(drawn, input, by)))
 }
 
-fn expected_defeats(drawn: [Definition], event: Str, code: Str) -> List<Defeat> {
+fn expected_weak_branches(drawn: [Definition], event: Str, code: Str) -> List<WeakBranch> {
   in_tree = reached(drawn, event)
-  var defeats = List<Defeat>()
+  var weak_branches = List<WeakBranch>()
   for branch in drawn.sorted_by(each => each.code[..]) {
     if not in_tree.has(branch.code) or branch.kind != :all_of { continue }
     backups = branch.inputs.filter(input => is_weakened(drawn, input, code)).sorted()
-    if backups.size >= 2 { defeats.push(Defeat { branch: branch.code, backups }) }
+    if backups.size >= 2 {
+      weak_branches.push(WeakBranch { branch: branch.code, backups })
+    }
   }
 
-  defeats
+  weak_branches
 }
 
 // Analyzes the last of `drawn`, and compares all of its results with the model's.
@@ -95,19 +97,20 @@ fn expect_textbook_results(drawn: [Definition]) {
 
   var weak_points = List<WeakPoint>()
   for code in drawn.map(each => copy each.code).sorted() {
-    defeats = expected_defeats(drawn, event, code)
+    weak_branches = expected_weak_branches(drawn, event, code)
     reply = ann.get("{path}/weak-points/{code}")
-    if defeats.is_empty() {
+    if weak_branches.is_empty() {
       expect reply.status() == 404
       continue
     }
 
-    expect json.decode<Defeats>(reply.body) == Defeats { fault: code, branches: defeats }
+    expect json.decode<WeakPointInFull>(reply.body)
+      == WeakPointInFull { fault: code, branches: weak_branches }
     weak_points.push(WeakPoint {
       fault: code,
       title: "About {code}",
       is_single: cut_sets.has([code]),
-      branches: defeats.map(defeat => copy defeat.branch),
+      branches: weak_branches.map(weak => copy weak.branch),
     })
   }
 
@@ -145,9 +148,10 @@ fn described(client: scenarios.TestClient, path: Str) -> List<Text> {
   points = all_items<WeakPoint>(client, "{path}/weak-points")
   expect client.get(path).int_at("weak_point_count") == points.size
   points.flat_map(point => {
-    defeats = json.decode<Defeats>(client.get("{path}/weak-points/{point.fault}").body).branches
-    expect defeats.map(each => copy each.branch) == point.branches
-    defeats.map(each => "{point.fault} of {each.branch}: {each.backups.join(" ")}")
+    weak_branches =
+      json.decode<WeakPointInFull>(client.get("{path}/weak-points/{point.fault}").body).branches
+    expect weak_branches.map(each => copy each.branch) == point.branches
+    weak_branches.map(each => "{point.fault} of {each.branch}: {each.backups.join(" ")}")
   })
 }
 

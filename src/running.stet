@@ -9,7 +9,7 @@ import ./causes { Code }
 import ./expansion { is_single, lists_pairs }
 import ./logic { Cause, Definition, Kind, Logic }
 import ./trees
-import ./weak_points { lists_defeats }
+import ./weak_points { lists_weak_branches }
 
 // The work grows with the square of the causes, times the links.
 const max_causes = 3000
@@ -71,14 +71,18 @@ fn read_tree(edit tx: Tx, event: Code) -> List<Drawn> {
 }
 
 // A row of the table `finding`, without its analysis.
-data Found is Row {
+data Found {
   position: Int,
   code: Text,
   revision: Int,
   is_single: Bool,
   partners: List<Int>,
-  defeated_branches: List<Int>,
+  weak_branches: List<Int>,
 }
+
+// The column keeps an older name, which has nothing to do with a defeated safeguard. Renaming it
+// would break the copies of the last build that still serve during an upgrade.
+Found is Row { weak_branches as "defeated_branches" }
 
 data NewFinding is Row { analysis_id: Int, found: Found }
 
@@ -91,7 +95,7 @@ spec fn describes(found: [Found], tree: Logic) -> Bool {
       and found[at].code == tree.causes[at].code
       and found[at].is_single == is_single(tree, at)
       and lists_pairs(tree, at, found[at].partners, tree.causes.size)
-      and lists_defeats(tree, at, found[at].defeated_branches)
+      and lists_weak_branches(tree, at, found[at].weak_branches)
   }
 }
 
@@ -124,7 +128,7 @@ fn find_all(event: Str, drawn: [Drawn]) -> List<Found> {
       revision: revisions[code],
       is_single: finding.is_single,
       partners: finding.partners,
-      defeated_branches: weak_points.branches_defeated_by(tree, position),
+      weak_branches: weak_points.weak_branch_positions(tree, position),
     })
   }
 
@@ -156,7 +160,7 @@ pub fn save(author: SignedIn<Text>, edit tx: Tx, outcome: Outcome) -> Int {
 
   single_count = outcome.found.count(each => each.is_single)
   pair_count = outcome.found.sum(each => each.partners.size)
-  weak_point_count = outcome.found.count(each => not each.defeated_branches.is_empty())
+  weak_point_count = outcome.found.count(each => not each.weak_branches.is_empty())
   id = row.required(tx.execute_one<Int>("""
     insert into {access.new_analyses(author)}
       (event, author_id, single_count, pair_count, weak_point_count, weak_point_rule)

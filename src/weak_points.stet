@@ -1,5 +1,6 @@
 // Finds backups that share a weak point. The inputs of an all-of branch back each other up, so a
-// fault that weakens two or more of them has taken away protection that was counted on.
+// fault that weakens two or more of them has taken away protection that was counted on. That
+// makes the fault a weak point, and the branch one of its weak branches, though it may still hold.
 import sql { Row }
 import ./logic { Logic, occurs }
 
@@ -11,7 +12,7 @@ pub Rule is Row
 pub const current_rule = Rule.weakens
 
 // An all-of branch, and those of its inputs that one fault counts against.
-pub data Defeat { branch: Int, backups: List<Int> }
+pub data WeakBranch { branch: Int, backups: List<Int> }
 
 spec fn is_all_of(logic: Logic, at: Int) -> Bool {
   0 <= at < logic.causes.size and logic.causes[at].kind == :all_of
@@ -58,9 +59,9 @@ fn weakened_by(logic: Logic, fault: Int) -> List<Bool> {
 }
 
 // Returns the branches for which `fault` is a shared weak point.
-pub fn defeats_by(logic: Logic, fault: Int, rule: Rule) -> List<Defeat> {
-  claim every defeat in result {
-    defeat.backups == backups_lost(logic, defeat.branch, fault, rule) and defeat.backups.size >= 2
+pub fn weak_branches_of(logic: Logic, fault: Int, rule: Rule) -> List<WeakBranch> {
+  claim every weak in result {
+    weak.backups == backups_lost(logic, weak.branch, fault, rule) and weak.backups.size >= 2
   }
 
   claim every branch in 0..logic.causes.size {
@@ -81,18 +82,18 @@ pub fn defeats_by(logic: Logic, fault: Int, rule: Rule) -> List<Defeat> {
     :weakens => weakened_by(logic, fault)
   }
 
-  var defeats = List<Defeat>()
+  var weak_branches = List<WeakBranch>()
   for branch, cause in logic.causes {
     if cause.kind != :all_of { continue }
     backups = cause.inputs.filter(input => lost[input])
-    if backups.size >= 2 { defeats.push(Defeat { branch, backups }) }
+    if backups.size >= 2 { weak_branches.push(WeakBranch { branch, backups }) }
   }
 
-  defeats
+  weak_branches
 }
 
 // Whether `branches` has just those in which the fault weakens two or more backups, each once.
-pub spec fn lists_defeats(logic: Logic, fault: Int, branches: [Int]) -> Bool {
+pub spec fn lists_weak_branches(logic: Logic, fault: Int, branches: [Int]) -> Bool {
   (every branch in branches { backups_lost(logic, branch, fault, :weakens).size >= 2 })
     and (every branch in 0..logic.causes.size {
       if backups_lost(logic, branch, fault, :weakens).size >= 2 { branches.has(branch) }
@@ -100,10 +101,10 @@ pub spec fn lists_defeats(logic: Logic, fault: Int, branches: [Int]) -> Bool {
     and (every i in 1..branches.size { branches[i - 1] < branches[i] })
 }
 
-pub fn branches_defeated_by(logic: Logic, fault: Int) -> List<Int> {
-  claim lists_defeats(logic, fault, result)
+pub fn weak_branch_positions(logic: Logic, fault: Int) -> List<Int> {
+  claim lists_weak_branches(logic, fault, result)
 
-  defeats_by(logic, fault, current_rule).map(defeat => defeat.branch)
+  weak_branches_of(logic, fault, current_rule).map(weak => weak.branch)
 }
 
 // ## Grouping
@@ -127,7 +128,7 @@ pub proof fn grouping_hides_nothing(logic: Logic, fault: Int, branch: Int, one: 
     }
   }
 
-  claim defeats_by(logic, fault, current_rule).any(defeat => defeat.branch == branch)
+  claim weak_branches_of(logic, fault, current_rule).any(weak => weak.branch == branch)
 
   prove every input in logic.causes[branch].inputs {
     if holds(logic, input, one) or holds(logic, input, other) { weakens(logic, input, fault) }

@@ -5,9 +5,9 @@ import ./logic { Definition }
 fn described(drawn: [Definition], code: Str) -> List<Text> {
   tree = logic.link(drawn) else panic("each cause follows its inputs")
   at = tree.causes.find_where(cause => cause.code == code) else panic("it's drawn")
-  defeats_by(tree, at, current_rule).map(defeat => {
-    backups = defeat.backups.map(backup => copy tree.causes[backup].code)
-    "{tree.causes[defeat.branch].code}: {backups.join(" ")}"
+  weak_branches_of(tree, at, current_rule).map(weak => {
+    backups = weak.backups.map(backup => copy tree.causes[backup].code)
+    "{tree.causes[weak.branch].code}: {backups.join(" ")}"
   })
 }
 

@@ -10,7 +10,7 @@ analysis, path = analyze(draw("link0001", "all_of", [chain[-1], fault]))
 assert (analysis["single_count"], analysis["pair_count"], analysis["weak_point_count"]) == (1, 0, 1), analysis
 assert len(list(reviewer.items(f"{path}/causes"))) == MAX_CAUSES
 
-defeats = timed("reading the weak point", lambda: reviewer.call("GET", f"{path}/weak-points/{fault}"))
-assert defeats["branches"] == [{"branch": code("link0001"), "backups": [chain[-1], fault]}], defeats
+weak_point = timed("reading the weak point", lambda: reviewer.call("GET", f"{path}/weak-points/{fault}"))
+assert weak_point["branches"] == [{"branch": code("link0001"), "backups": [chain[-1], fault]}], weak_point
 crowbar = reviewer.add(f"{path}/safeguards", fault=fault, description="A crowbar circuit")
 timed("signing", lambda: reviewer.add(f"{path}/signature", statement="Reviewed", safeguard_ids=[crowbar["id"]]))

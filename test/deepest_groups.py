@@ -13,5 +13,5 @@ assert counts == (0, len(faults), len(faults) + 1), analysis
 
 points = timed("reading the weak points", lambda: {p["fault"]: p["branches"] for p in reviewer.items(f"{path}/weak-points")})
 assert points == {pin: rungs[2:], **{fault: rungs[1:] for fault in faults}}
-defeats = timed("reading one", lambda: reviewer.call("GET", f"{path}/weak-points/{faults[0]}"))
-assert defeats["branches"][-1] == {"branch": rungs[-1], "backups": [brake] + rungs[-12:-1]}, defeats["branches"][-1]
+weak_point = timed("reading one", lambda: reviewer.call("GET", f"{path}/weak-points/{faults[0]}"))
+assert weak_point["branches"][-1] == {"branch": rungs[-1], "backups": [brake] + rungs[-12:-1]}, weak_point["branches"][-1]

@@ -1,5 +1,5 @@
 #!/usr/bin/env python3
-"""A deep ladder of all-of branches, in which every fault is a single and defeats every rung."""
+"""A deep ladder of all-of branches, in which every fault is a single and a weak point of every rung."""
 from served import MAX_CAUSES, analyze, draw, engineer, reviewer, timed
 
 faults = [draw(f"fault{i:04}") for i in range(MAX_CAUSES // 2)]
@@ -11,8 +11,8 @@ assert analysis["single_count"] == analysis["weak_point_count"] == len(faults), 
 
 points = timed("reading the weak points", lambda: [len(p["branches"]) for p in reviewer.items(f"{path}/weak-points")])
 assert points == [len(rungs) - 2] * len(faults)
-defeats = timed("reading one", lambda: reviewer.call("GET", f"{path}/weak-points/{faults[0]}"))
-assert len(defeats["branches"]) == len(rungs) - 2
+weak_point = timed("reading one", lambda: reviewer.call("GET", f"{path}/weak-points/{faults[0]}"))
+assert len(weak_point["branches"]) == len(rungs) - 2
 assert timed("reading the tree", lambda: len(list(reviewer.items(f"/trees/{rungs[-1]}/causes")))) == MAX_CAUSES
 
 singles = [single["fault"] for single in reviewer.items(f"{path}/singles")]
