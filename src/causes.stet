@@ -14,6 +14,7 @@ import ./accounts
 import ./analyses
 import ./catalog
 import ./logic { Kind }
+import ./stored_logic
 import ./words { Title }
 
 pub fn add_routes(edit router: http.Router<Text>) {
@@ -57,18 +58,11 @@ pub fn find(edit tx: Tx, code: Str) -> Cause? {
   tx.one<Cause>("select * from {current().where("code = {code}")}")
 }
 
-pub data Reached is Row { code: Text }
-
-// The causes in `tops`, and all that are below them. Each appears once. The inner `select`
-// hides how many tops there are, since for thousands Postgres would spend 0.2 s compiling this.
-pub fn reached_from(tops: [Text]) -> sql.Rows<Reached> {
+// The causes in `tops` and all that are below them, as they are now.
+pub fn with_all_below(tops: [Text]) -> sql.Rows<Cause> {
   """
-    with recursive reached (code) as (
-      select unnest((select {tops}::text[])) collate "C"
-      union
-      select unnest((select inputs from {current()} cause where cause.code = reached.code))
-      from reached)
-    select code from reached
+    select cause.*
+    from {stored_logic.reached_from(tops, current())} reached join {current()} cause using (code)
     """
 }
 
@@ -174,8 +168,8 @@ fn edit_cause(engineer: Engineer, edit tx: Tx, code: Code, new: Edit) -> Edited 
   }
 
   // Edits take turns, so two can't each close half of a cycle.
-  if tx.one<Text>("select code from {reached_from(content.inputs)} below where code = {code}")
-      is not none {
+  below = stored_logic.reached_from(content.inputs, current())
+  if tx.one<Text>("select code from {below} below where code = {code}") is not none {
     fail error.conflict("the cause would be one of its own causes", code: "cycle")
   }
 

@@ -9,7 +9,7 @@ import server/verbs { Verbs }
 import ./access
 import ./analyses
 import ./causes { Code, Revision }
-import ./running { Drawn }
+import ./stored_logic
 import ./weak_points
 
 pub fn add_routes(edit router: http.Router<Text>) {
@@ -106,8 +106,7 @@ data Basis is Row { id: Int, event: Text, weak_point_rule: weak_points.Rule }
 fn show_weak_point(_: SignedIn<Text>, edit tx: Tx, id: Int, fault: Code) -> WeakPointInFull {
   analysis = error.found(tx.find<Basis>(access.analyses(), id))
   rows = results_of(edit tx, id)
-  drawn = tx.all<Drawn>("select code, revision, kind, inputs from {rows} result")
-  tree = running.logic_of(analysis.event, drawn)
+  tree = stored_logic.logic_of(analysis.event, stored_logic.read_drawn(edit tx, rows))
   position = error.found(tree.causes.find_where(cause => cause.code == fault))
   branches = weak_points.weak_branches_of(tree, position, analysis.weak_point_rule)
     .map(weak => WeakBranch {

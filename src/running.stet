@@ -1,5 +1,4 @@
 // Runs an analysis: reads a tree as it is at one moment, expands it, and saves what was found.
-import error
 import sql { Row }
 import server/db { Tx }
 import server/http { SignedIn }
@@ -7,67 +6,15 @@ import server/row
 import ./access
 import ./causes { Code }
 import ./expansion { is_single, lists_pairs }
-import ./logic { Cause, Definition, Kind, Logic }
+import ./logic { Logic }
+import ./stored_logic { Drawn, logic_of }
 import ./trees
 import ./weak_points { lists_weak_branches }
 
-// The work grows with the square of the causes, times the links.
-const max_causes = 3000
-const max_links = 20_000
-
-// One revision of a cause.
-pub data Drawn is Row { code: Text, revision: Int, kind: Kind, inputs: List<Text> }
-
-spec fn is_as_read(tree: Logic, cause: Cause, read: Drawn) -> Bool {
-  cause.code == read.code
-    and cause.kind == read.kind
-    and cause.inputs.size == read.inputs.size
-    and every i in 0..read.inputs.size {
-      0 <= cause.inputs[i] < tree.causes.size
-        and tree.causes[cause.inputs[i]].code == read.inputs[i]
-    }
-}
-
-pub fn logic_of(event: Str, drawn: [Drawn]) -> Logic {
-  claim result.causes[result.event()].code == event
-  claim every cause in result.causes {
-    any each in drawn { is_as_read(result, cause, each) }
-  }
-
-  claim every each in drawn {
-    any cause in result.causes { is_as_read(result, cause, each) }
-  }
-
-  claim every at in 0..drawn.size {
-    every earlier in 0..at { drawn[earlier].code != drawn[at].code }
-  }
-
-  definitions =
-    drawn.map(each => Definition { code: each.code, kind: each.kind, inputs: each.inputs })
-  logic.arrange(event, definitions) else panic("a stored tree is whole, and has no cycle")
-}
-
-data TreeSize is Row { cause_count: Int, link_count: Int }
-
-pub fn check_size(edit tx: Tx, rows: sql.Rows<causes.Cause>, subject: Literal) {
-  size = row.required(tx.one<TreeSize>("""
-    select count(*) as cause_count, coalesce(sum(cardinality(inputs)), 0) as link_count
-    from {rows} cause
-    """))
-
-  if size.cause_count > max_causes or size.link_count > max_links {
-    fail error.new(
-      422,
-      "{subject} can have {max_causes} causes and {max_links} links",
-      code: "tree_too_large",
-    )
-  }
-}
-
 fn read_tree(edit tx: Tx, event: Code) -> List<Drawn> {
   rows = trees.causes_of(edit tx, event)
-  check_size(edit tx, rows, "a tree")
-  tx.all<Drawn>("select code, revision, kind, inputs from {rows} cause")
+  stored_logic.check_size(edit tx, rows, "a tree")
+  stored_logic.read_drawn(edit tx, rows)
 }
 
 // A row of the table `finding`, without its analysis.

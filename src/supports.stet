@@ -8,10 +8,9 @@ import json { Json }
 import sql { Row }
 import server/db { Tx }
 import ./access { Reviewer }
-import ./causes { Cause, Reached, Revision }
+import ./causes { Cause, Revision }
 import ./knockouts { Guard }
-import ./logic { Definition }
-import ./running { Drawn }
+import ./stored_logic { reached_from }
 
 // The causes of all the analysis's supports.
 fn kept_by(analysis_id: Int) -> sql.Rows<Revision> {
@@ -21,24 +20,12 @@ fn kept_by(analysis_id: Int) -> sql.Rows<Revision> {
     """
 }
 
-// Like `causes.reached_from`, but it goes by the revisions that were kept.
-fn reached_from(analysis_id: Int, tops: [Text]) -> sql.Rows<Reached> {
-  """
-    with recursive reached (code) as (
-      select unnest((select {tops}::text[])) collate "C"
-      union
-      select unnest((select inputs from {kept_by(analysis_id)} kept where kept.code = reached.code))
-      from reached)
-    select code from reached
-    """
-}
-
 // The support of one of the analysis's safeguards. Postgres takes a new analysis to have one row,
 // so without the limit it would compare each kept cause with each that's reached.
 pub fn causes_of(analysis_id: Int, fails_with: Text?) -> sql.Rows<Revision> {
   tops: List<Text> = if fails_with is some(code) { [code] } else { [] }
   """
-    select kept.* from {reached_from(analysis_id, tops)} reached
+    select kept.* from {reached_from(tops, kept_by(analysis_id))} reached
       cross join lateral (
         select * from {kept_by(analysis_id)} kept where kept.code = reached.code limit 1) kept
     """
@@ -49,9 +36,8 @@ pub data SecondFault is Json, Row { fault: Text, title: Text }
 // Each safeguard could have thousands of these, so they aren't stored. They're worked out again
 // from its support.
 pub fn second_faults(edit tx: Tx, analysis_id: Int, guard: Guard) -> sql.Rows<SecondFault> {
-  support = causes_of(analysis_id, guard.fails_with)
-  drawn = tx.all<Drawn>("select code, revision, kind, inputs from {support} kept")
-  faults = knockouts.second_faults(running.logic_of(guard.fails_with, drawn), guard)
+  drawn = stored_logic.read_drawn(edit tx, causes_of(analysis_id, guard.fails_with))
+  faults = knockouts.second_faults(stored_logic.logic_of(guard.fails_with, drawn), guard)
   "select code as fault, title from {kept_by(analysis_id)} kept where code = any({faults})"
 }
 
@@ -59,18 +45,16 @@ pub fn second_faults(edit tx: Tx, analysis_id: Int, guard: Guard) -> sql.Rows<Se
 // are defeated. Fails with 422 if the analysis's supports would then be too large.
 pub fn keep(reviewer: Reviewer, edit tx: Tx, analysis_id: Int, guards: [Guard]) -> Set<Guard> {
   if guards.is_empty() { return Set() }
-  reached = causes.reached_from(guards.map(guard => copy guard.fails_with))
+  tops = guards.map(guard => copy guard.fails_with)
   together: sql.Rows<Cause> = """
     select cause.* from (
-        select code from {reached} reached
+        select code from {reached_from(tops, causes.current())} reached
         union select code from {access.supports()} where analysis_id = {analysis_id}) codes
       join {causes.current()} cause using (code)
     """
-  running.check_size(edit tx, together, "the supports of an analysis")
+  stored_logic.check_size(edit tx, together, "the supports of an analysis")
 
-  drawn = tx.all<Drawn>("""
-    select code, revision, kind, inputs from {reached} reached join {causes.current()} cause using (code)
-    """)
+  drawn = stored_logic.read_drawn(edit tx, causes.with_all_below(tops))
   (codes, revisions) = (drawn.map(each => copy each.code), drawn.map(each => each.revision))
   tx.execute("""
     insert into {access.supports_for_reviewer(reviewer)} (analysis_id, code, revision)
@@ -79,11 +63,7 @@ pub fn keep(reviewer: Reviewer, edit tx: Tx, analysis_id: Int, guards: [Guard]) 
     on conflict (analysis_id, code) do nothing
     """)
 
-  definitions =
-    drawn.map(each => Definition { code: each.code, kind: each.kind, inputs: each.inputs })
-  supports =
-    logic.arrange_together(definitions) else panic("the catalog is whole, and has no cycle")
-  knockouts.defeated(supports, guards)
+  knockouts.defeated(stored_logic.joint_logic_of(drawn), guards)
 }
 
 // After a safeguard is removed, this drops the causes that no other has in its support.
@@ -94,7 +74,7 @@ pub fn drop_unused(reviewer: Reviewer, edit tx: Tx, analysis_id: Int) {
     """)
   unused = tx.all<Text>("""
     select code from {access.supports()} where analysis_id = {analysis_id}
-    except select code from {reached_from(analysis_id, tops)} reached
+    except select code from {reached_from(tops, kept_by(analysis_id))} reached
     """)
   tx.execute("""
     delete from {access.supports_for_reviewer(reviewer)}

@@ -50,10 +50,7 @@ pub fn find(edit tx: Tx, event: Code) -> Text? {
 // The tree's causes as they are now. Fails with 404 if the event has no tree.
 pub fn causes_of(edit tx: Tx, event: Code) -> sql.Rows<Cause> {
   _ = error.found(find(edit tx, event))
-  """
-    select cause.*
-    from {causes.reached_from([event])} reached join {causes.current()} cause using (code)
-    """
+  causes.with_all_below([event])
 }
 
 fn list_causes(
