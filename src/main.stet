@@ -12,6 +12,7 @@ import ./access { Role }
 import ./accounts
 import ./analyses
 import ./causes
+import ./copying
 import ./database
 import ./results
 import ./safeguards
@@ -25,6 +26,7 @@ fn add_routes(edit router: http.Router<Text>) {
   analyses.add_routes(edit router)
   results.add_routes(edit router)
   safeguards.add_routes(edit router)
+  copying.add_routes(edit router)
   signatures.add_routes(edit router)
   router.health("/healthz", () => true)
 }
