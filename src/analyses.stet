@@ -13,6 +13,7 @@ import ./causes { Code, Revision }
 import ./clearance { Status }
 import ./running
 import ./trees
+import ./writes
 
 pub fn add_routes(edit router: http.Router<Text>) {
   router.with(http.Options { time_limit: 2m, cpu: 10s }, group => {
@@ -107,9 +108,7 @@ pub fn get_open(edit tx: Tx, id: Int) -> Analysis {
   analysis
 }
 
-// Saving a large analysis takes seconds, and if it were serializable, it would lose to every write
-// that it overlaps. It needn't be, since it only adds rows, about revisions that never change. A
-// `change` route is always serializable, so this one looks after its own idempotency key.
+// This isn't serializable (writes.stet), so it looks after its own idempotency key.
 fn add_analysis(author: SignedIn<Text>, request: http.Request, event: Code) -> Created<Analysis> {
   key = key_of(author, request)
   if db.read_committed(tx => earlier_reply(edit tx, key)) is some(reply) { return Created(reply) }
@@ -135,13 +134,8 @@ fn key_of(author: SignedIn<Text>, request: http.Request) -> repeats.Key? {
 
 // What this request got before, if it's a repeat.
 fn earlier_reply(edit tx: Tx, key: repeats.Key?) -> Analysis? {
-  match tx.claim_key(key) {
-    :first | :lapsed => none
-    :same(kept) => json.decode<Analysis>(kept.text())
-    :different(refusal) => fail refusal
-    :running => fail repeats.still_running()
-    :unsettled => fail repeats.unsettled()
-  }
+  kept = try writes.claim_key(edit tx, key)
+  json.decode<Analysis>(kept.text())
 }
 
 data Filter is http.Query { event: Code? = none, cause: Code? = none, status: Status? = none }

@@ -12,18 +12,18 @@ import server/verbs { Verbs }
 import ./access { Causes, Engineer }
 import ./accounts
 import ./analyses
-import ./catalog
 import ./logic { Kind }
 import ./stored_logic
 import ./words { Title }
+import ./writes
 
 pub fn add_routes(edit router: http.Router<Text>) {
   router.query("GET /causes", list_causes)
-  catalog.change(edit router, "POST /causes", add_cause, :at_once)
+  writes.change_catalog(edit router, "POST /causes", add_cause, :at_once)
   router.read("GET /causes/:code", show_cause)
-  catalog.change(edit router, "PUT /causes/:code", edit_cause)
+  writes.change_catalog(edit router, "PUT /causes/:code", edit_cause)
   router.query("GET /causes/:code/revisions", list_revisions)
-  catalog.change(edit router, "PUT /causes/:code/team", hand_over)
+  writes.change_catalog(edit router, "PUT /causes/:code/team", hand_over)
 }
 
 // There are no capitals or other separators, so that one cause isn't entered in two spellings.
@@ -167,7 +167,6 @@ fn edit_cause(engineer: Engineer, edit tx: Tx, code: Code, new: Edit) -> Edited 
     return Edited { cause, reopened: [] }
   }
 
-  // Edits take turns, so two can't each close half of a cycle.
   below = stored_logic.reached_from(content.inputs, current())
   if tx.one<Text>("select code from {below} below where code = {code}") is not none {
     fail error.conflict("the cause would be one of its own causes", code: "cycle")
@@ -176,7 +175,7 @@ fn edit_cause(engineer: Engineer, edit tx: Tx, code: Code, new: Edit) -> Edited 
   revision = cause.revision + 1
   add_revision(edit tx, engineer, code, revision, content)
 
-  // A signature locks its causes too. So it's either saved by now, or will see this edit.
+  // Once this has the lock, a signature is either saved or will see this edit (writes.stet).
   own = access.own_causes(engineer)
   _ = tx.one<Text>("select code from {own} where code = {code} for no key update")
   reopened = analyses.signed_over(edit tx, code)

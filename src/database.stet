@@ -193,8 +193,8 @@ pub Migrations is db.Schema {
     ),
     // As db_rules, these two made every new finding and every write to the catalog take turns,
     // since they join tables that aren't tied to one analysis. The trigger only runs at a
-    // signature. It rewrites the tree's causes as they are, so that an overlapping edit runs again,
-    // and then sees the signature. It refuses with the code that db_rules uses.
+    // signature, and refuses with the code that db_rules uses. writes.stet says why it locks and
+    // rewrites the causes. The step check_signed_supports replaces this function.
     db.step(
       "check_signed_tree",
       """
@@ -235,8 +235,7 @@ pub Migrations is db.Schema {
     db_rules.drop("signed_logic_is_current"),
     db_rules.drop("signed_tree_is_whole"),
     // As a db_rule, this too would conflict with saving an analysis. Triggers run in the order of
-    // their names, so check_signed_tree has already rewritten the event's cause. That makes one
-    // tree's signatures commit in turn, and each sees those before it.
+    // their names, so check_signed_tree has already locked the event's cause (writes.stet).
     db.step(
       "signed_is_latest",
       """

@@ -46,9 +46,7 @@ pub fn main() {
   // Check the settings first, since a migration can't be undone.
   http_config.validate(host)
 
-  // Transactions behave as if they ran one at a time, across all copies of the server. So what a
-  // handler has checked is still true when it commits. Only saving an analysis and writing the
-  // catalog opt out.
+  // writes.stet says which writes opt out of this, and how they're kept apart.
   var opened = db.open_from_settings(db.all_serializable())
   opened.migrate<database.Migrations>()
 

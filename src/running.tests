@@ -65,7 +65,7 @@ test "an edit reports an analysis that was both run and signed while the edit wa
   })
 }
 
-// On tables this small, Postgres notices the overlap above by itself. It can't notice this one.
+// An edit looks for signatures once it has locked its cause, however they were saved.
 test "an edit reports a signature that overlaps it, even one that isn't serializable" {
   with_server(() => {
     (held, _) = set_up()

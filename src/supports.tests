@@ -358,7 +358,7 @@ test "a signature is refused if a support is edited while it's being saved" {
   })
 }
 
-// Postgres can't notice this overlap, so it takes check_signed_tree's lock on the support.
+// The edit began before the signature, but only looks for one once it has locked its cause.
 test "an edit to a support reports a signature that overlaps it, even one that isn't serializable" {
   with_server(() => {
     robot = new_robot()
