@@ -1,4 +1,32 @@
 // The tables, and the rules that the database itself keeps.
+//
+// The steps below are a history, in which some rules are dropped or replaced. Apart from the keys,
+// and the values that a column allows, these are the rules that hold today. When a step changes
+// them, change this list too.
+//
+// What's saved stays as it is:
+// - No revision, analysis, finding, safeguard, support or signature is updated (revision_is_final,
+//   analysis_is_final and so on).
+// - No revision, finding or signature is deleted (revision_is_kept, finding_is_kept and
+//   signature_is_kept), and no cause goes back to an earlier revision (revision_never_falls).
+// - A signed analysis gains no finding (signed_gains_no_finding), and neither gains nor loses a
+//   safeguard or a cause of a support (signed_gains_no_safeguard, signed_loses_no_safeguard,
+//   signed_gains_no_support and signed_loses_no_support).
+//
+// A signature is only saved if:
+// - Each single fault has a safeguard that isn't defeated
+//   (signed_singles_are_addressed_undefeated).
+// - The analysis's counts are those of its findings (signed_counts_are_right).
+// - No later analysis of its tree is signed (signed_is_latest).
+// - Its tree and its supports are current (signed_logic_is_current), and have just the causes that
+//   they reach (signed_tree_is_whole and signed_supports_are_whole). The trigger check_signed_tree
+//   checks these three, with the function that's in the step check_signed_supports.
+//
+// In each row:
+// - An account has a team exactly when it's an engineer's (only_engineers_have_teams), and
+//   account 1 has no token (first_admin_has_no_token).
+// - A revision has inputs exactly when it's a branch's (only_branches_have_inputs).
+// - A defeated safeguard has a `fails_with` (defeat_needs_a_support).
 import server/db
 import server/db_rules
 import server/idempotency_sql
@@ -118,6 +146,7 @@ pub Migrations is db.Schema {
           statement text not null)
         """,
     ),
+    // signed_singles_are_addressed_undefeated replaces this.
     db_rules.always(
       "signed_singles_are_addressed",
       "signature",
@@ -143,6 +172,7 @@ pub Migrations is db.Schema {
       "not exists (select 1 from signature where signature.analysis_id = old.analysis_id)",
     ),
     db.step("index_findings_by_cause", "create index finding_by_cause on finding (code, revision)"),
+    // check_signed_tree replaces this.
     db_rules.on_insert(
       "signed_logic_is_current",
       "signature",
@@ -162,7 +192,7 @@ pub Migrations is db.Schema {
       "not exists (select 1 from signature where signature.analysis_id = new.analysis_id)",
     ),
     // The other rules only look at the findings that are there. A cause without one could be a bare
-    // single fault, and an edit to it would reopen nothing.
+    // single fault, and an edit to it would reopen nothing. check_signed_tree replaces this.
     db_rules.on_insert(
       "signed_tree_is_whole",
       "signature",
