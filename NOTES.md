@@ -25,7 +25,7 @@ None.
 - A code is 1 to 64 lower-case letters, digits and hyphens, and never changes.
 - A branch has 1 to 3,000 inputs, which must exist already and can't lead back to it. Their order doesn't matter, and one that's given twice counts once.
 - An edit may turn a fault into a branch, or a branch into a fault.
-- Every change to a cause counts as an edit, for an analysis's status and for a copy. So does a new title, a change that leaves the combinations as they were, or one that is later undone. A request that changes nothing makes no revision and reopens nothing, and nor does handing a cause to another team.
+- For an analysis's status and for a copy, every change to a cause counts as an edit, even a new title, one that leaves the combinations as they were, or one that is later undone. A request that changes nothing makes no revision and reopens nothing, and nor does handing a cause to another team.
 - An edit isn't refused for making some tree or support too large, even another team's. Analyzing, attaching or copying then is, and saves nothing.
 
 ### Safeguards

@@ -119,3 +119,25 @@ test "a key that wrote to the catalog can still run an analysis, and each repeat
     expect conflict(keyed.post("/trees", `{"event":"main"}`)) == "key_reused"
   })
 }
+
+test "a key lasts 24 hours, whichever kind of write used it" {
+  (path, body) = each(
+    ("/causes", `{"code":"new","title":"New","kind":"fault"}`),
+    ("/trees", `{"event":"a"}`),
+    ("/trees/top/analyses", ""),
+  )
+  with_server(() => {
+    keyed = draw_pair().with_header("idempotency-key", "k")
+    first = keyed.post(path, body)
+    scenarios.move_clock(24h - 1m)
+    expect first.status() == 201 and keyed.post(path, body).body == first.body
+
+    scenarios.move_clock(2m)
+    again = keyed.post(path, body)
+    match path {
+      "/causes" => expect conflict(again) == "code_taken"
+      "/trees" => expect conflict(again) == "tree_exists"
+      else => expect again.int_at("id") == first.int_at("id") + 1
+    }
+  })
+}

@@ -1,5 +1,5 @@
 // Fault Tree Review, an HTTP service on Postgres. Any number of copies can share the database.
-// NOTES.md lists the rules that must always hold, and README.md says what checks each.
+// NOTES.md lists the rules that must always hold, and README.md says what's proved.
 
 import cores
 import keys
